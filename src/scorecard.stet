@@ -1,7 +1,90 @@
 // One boat's scores across the series, from the first race to the last.
 import ./points { Points }
 
+// What a boat earned in one race. The value of redress depends on its other races.
+pub type Award = excludable(Points) | non_excludable(Points) | redress
+
 pub data Score { points: Points, is_excludable: Bool, is_discarded: Bool = false }
+
+// The scores that a redress award averages. Discards play no part, since awards don't have them.
+pub data Average { sum: Points, races: Int }
+
+pub type Scorecard {
+  pub readonly scores: List<Score>,
+  pub readonly average: Average,
+  pub readonly total: Points,
+}
+  claim @total.units
+    == @scores.sum(score => if score.is_discarded { 0 } else { score.points.units })
+  claim only_worst_are_discarded(@scores)
+
+// The boat has redress in every race.
+pub data NothingToAverage {}
+
+pub fn Scorecard.new(awards: [Award], discards: Size) -> Scorecard {
+  claim fails == (awards.size > 0 and every award in awards { award is :redress })
+  claim if succeeds { result.scores.size == awards.size }
+  claim if succeeds { has_right_discards(result.scores, discards) }
+  claim if succeeds {
+    every i, score in result.scores {
+      match awards[i] {
+        :excludable(points) => score.is_excludable and score.points == points
+        :non_excludable(points) => not score.is_discarded and score.points == points
+        :redress => score.is_excludable and is_average_of(awards, score.points)
+      }
+    }
+  }
+
+  average = Average {
+    sum: awards.sum(award => award.own_points()),
+    races: awards.count(award => award is not :redress),
+  }
+
+  if average.races == 0 and not awards.is_empty() { fail NothingToAverage {} }
+
+  var scores = awards.map(award => match award {
+    :excludable(points) => Score { points, is_excludable: true }
+    :non_excludable(points) => Score { points, is_excludable: false }
+    :redress => Score { points: average.points(), is_excludable: true }
+  })
+
+  discard_worst(edit scores, discards)
+
+  total = scores.sum(score => score.counted_points())
+  Scorecard { scores, average, total }
+}
+
+// Redress
+
+fn Award.own_points(self) -> Points {
+  match self {
+    :excludable(points) | :non_excludable(points) => points
+    :redress => 0
+  }
+}
+
+pub fn Average.points(self) -> Points {
+  require @races > 0
+
+  Points.units((2 * @sum.units + @races).floor_div(2 * @races))
+}
+
+// `points` is the average of the awards that aren't redress, to the nearest tenth. 0.05 rounds up.
+pub spec fn is_average_of(awards: [Award], points: Points) -> Bool {
+  races = awards.count(award => award is not :redress)
+  tenths = awards.sum(award => match award {
+    :excludable(earned) | :non_excludable(earned) => earned.units
+    :redress => 0
+  })
+
+  -races < 2 * (points.units * races - tenths) <= races
+}
+
+// Discards
+
+fn Score.counted_points(self) -> Points {
+  if @is_discarded { 0 } else { @points }
+}
 
 fn Score.can_be_discarded(self) -> Bool { @is_excludable and not @is_discarded }
 

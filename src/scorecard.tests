@@ -20,3 +20,32 @@ test "the worst eligible score is dropped in place of a non-excludable one" {
   expect discarded([ordinary(2), fixed(9), ordinary(3)], 1) == [false, false, true]
   expect discarded([fixed(9), fixed(9), ordinary(1)], 2) == [false, false, true]
 }
+
+fn points_of(card: Scorecard) -> List<Points> { card.scores.map(score => score.points) }
+
+test "redress is averaged before discards" {
+  card = Scorecard([:excludable(1), :redress, :excludable(9), :excludable(2)], 1)
+  expect points_of(card) == [1.0, 4.0, 9.0, 2.0]
+  expect card.total == 7
+}
+
+test "one redress award isn't part of another's average" {
+  card = Scorecard([:redress, :excludable(1), :redress, :non_excludable(6)], 0)
+  expect points_of(card) == [3.5, 1.0, 3.5, 6.0]
+}
+
+test "an average is rounded to the nearest tenth, and 0.05 goes up" {
+  expect Scorecard([:redress, :excludable(1), :excludable(1.5)], 0).scores[0].points == 1.3
+  expect Average { sum: 4, races: 3 }.points() == 1.3
+  expect Average { sum: 5, races: 3 }.points() == 1.7
+}
+
+test "redress can be discarded" {
+  card = Scorecard([:excludable(1), :redress, :non_excludable(9)], 1)
+  expect card.scores[1].is_discarded
+  expect card.total == 10
+}
+
+test "redress needs another race" {
+  expect Scorecard([:redress, :redress], 0) fails NothingToAverage {}
+}
