@@ -1,0 +1,50 @@
+// What the scorer supplies: the boats, what happened in each race, and how the series is scored.
+import ./points { Points }
+import ./race { Elapsed, Handicap }
+
+pub data Boat { sail: Text, name: Text, handicap: Handicap }
+
+// The penalties that replace a boat's place. The race officer's can stand in for a finish time.
+pub table Code | meaning: Str | is_from_race_officer: Bool {
+  dnc | "did not come"                        | true
+  dns | "did not start"                       | true
+  ocs | "on the course side at the start"     | true
+  ufd | "disqualified under the U flag"       | true
+  bfd | "disqualified under the black flag"   | true
+  nsc | "did not sail the course"             | true
+  dnf | "did not finish"                      | true
+  ret | "retired"                             | true
+  dsq | "disqualified"                        | false
+  dne | "disqualified, and not excludable"    | false
+}
+
+pub fn Code.label(self) -> Text { @name.upper_ascii() }
+
+// What one boat did in one race, after any ruling. A penalty has points if its ruling gave some.
+pub type Result =
+  | finished(elapsed: Elapsed, added: Points)
+  | penalized(code: Code, points: Points?)
+  | redress(elapsed: Elapsed?)
+
+// Returns the time with which the boat takes a place. A boat with redress still takes its place, so
+// that redress changes no other boat's score.
+pub fn Result.elapsed(self) -> Elapsed? {
+  match self {
+    :finished(elapsed, _) => elapsed
+    :penalized(_, _) => none
+    :redress(elapsed) => elapsed
+  }
+}
+
+// There's a result for every boat, in the order of the series' boats.
+pub data Race { number: Int, results: List<Result> }
+
+// The races are in the order of their numbers.
+pub data Series { boats: List<Boat>, races: List<Race> }
+
+pub data Scoring { discards: Size = 0, penalties: Map<Code, Points> = Map() }
+
+// A penalty that the scorer gave no value is worth one more than the number of entries.
+pub fn Scoring.penalty(self, code: Code, entries: Size) -> Points {
+  @penalties.get(code) else Points.units(10 * (entries + 1))
+}
