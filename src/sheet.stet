@@ -1,0 +1,52 @@
+// Reads a CSV file as a spreadsheet saves it or a person types it. Columns are found by heading.
+import csv
+import unicode
+
+// `line` counts from 1.
+pub data BadLine { line: Int, message: Text }
+
+pub type Row { pub readonly line: Int, cells: Map<Text, Text> }
+
+// Returns the rows that aren't blank. Other columns than the `required` ones are kept too.
+pub fn read_rows(text: Str, required: [Str]) -> List<Row> {
+  parse_rows(text, required) catch csv.ParseError(e) {
+    fail BadLine { line: e.line, message: "{e.kind.message()}" }
+  }
+}
+
+fn parse_rows(text: Str, required: [Str]) -> List<Row> {
+  var reader = csv.named_reader(text, ',')
+  reader.rename_columns(name => unicode.name_key(name))
+  for column in required {
+    if not reader.names.any(name => name == column) {
+      fail BadLine { line: reader.line, message: "the heading has no column named {column}" }
+    }
+  }
+
+  var rows = List<Row>()
+  while reader.next() {
+    var cells = Map<Text, Text>()
+    for i, cell in reader.row {
+      trimmed = unicode.trim(cell)
+      if not trimmed.is_empty() { cells[reader.names[i]] = trimmed }
+    }
+
+    if not cells.is_empty() { rows.push(Row { line: reader.line, cells }) }
+  }
+
+  rows
+}
+
+// Returns none if the cell is blank, or the file has no such column.
+pub fn Row.optional(self, column: Str) -> Str? { try @cells.get(column) }
+
+pub fn Row.required(self, column: Str) -> Str {
+  @optional(column) else fail @problem("the {column} is blank")
+}
+
+pub fn Row.problem(self, message: Str) -> BadLine { BadLine { line: @line, message } }
+
+// Returns the problem of a cell that isn't what its column holds.
+pub fn Row.misfit(self, column: Str, expected: Str) -> BadLine {
+  @problem("the {column} \"{@optional(column) else ""}\" isn't {expected}")
+}
