@@ -20,6 +20,8 @@ pub table Code | meaning: Str | is_from_race_officer: Bool {
 
 pub fn Code.label(self) -> Text { @name.upper_ascii() }
 
+pub fn parse_code(text: Str) -> Code? { Code.from_name(text.lower_ascii()) }
+
 // What one boat did in one race, after any ruling. A penalty has points if its ruling gave some.
 pub type Result =
   | finished(elapsed: Elapsed, added: Points)
