@@ -10,7 +10,8 @@ expect show_points(2.5) == "2.5"
 pub const penalty_format = "a number above 0 and up to 1000000, with at most 1 decimal"
 
 // Reads a penalty's value. The upper limit only keeps totals from overflowing. No score is 0, so of
-// two boats with the same total, neither's counted scores are just the other's with more after them.
+// two boats with the same total, neither's counted scores are just the other's with more after
+// them.
 pub fn parse_penalty_points(text: Str) -> Points? {
   points = try Points.read(text)
   if 0 < points <= 1_000_000 { points } else { none }

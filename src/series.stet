@@ -5,17 +5,17 @@ import ./race { Elapsed, Handicap }
 pub data Boat { sail: Text, name: Text, handicap: Handicap }
 
 // The penalties that replace a boat's place. The race officer's can stand in for a finish time.
-pub table Code | meaning: Str | is_from_race_officer: Bool {
-  dnc | "did not come"                        | true
-  dns | "did not start"                       | true
-  ocs | "on the course side at the start"     | true
-  ufd | "disqualified under the U flag"       | true
-  bfd | "disqualified under the black flag"   | true
-  nsc | "did not sail the course"             | true
-  dnf | "did not finish"                      | true
-  ret | "retired"                             | true
-  dsq | "disqualified"                        | false
-  dne | "disqualified, and not excludable"    | false
+pub table Code | meaning: Str                        | is_from_race_officer: Bool {
+  dnc          | "did not come"                      | true
+  dns          | "did not start"                     | true
+  ocs          | "on the course side at the start"   | true
+  ufd          | "disqualified under the U flag"     | true
+  bfd          | "disqualified under the black flag" | true
+  nsc          | "did not sail the course"           | true
+  dnf          | "did not finish"                    | true
+  ret          | "retired"                           | true
+  dsq          | "disqualified"                      | false
+  dne          | "disqualified, and not excludable"  | false
 }
 
 pub fn Code.label(self) -> Text { @name.upper_ascii() }

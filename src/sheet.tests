@@ -10,9 +10,15 @@ test "blank rows are skipped, and still count as lines" {
 }
 
 test "a file with the wrong shape is refused" {
-  expect read_rows("", ["a"]) fails BadLine { line: 1, message: "the heading has no column named a" }
+  expect read_rows("", ["a"]) fails BadLine {
+    line: 1,
+    message: "the heading has no column named a",
+  }
+
   expect read_rows("a,A\n", ["a"]) fails BadLine { line: 1, .. }
   expect read_rows("a,b\n1,2\n1,2,3\n", []) fails BadLine { line: 3, .. }
-  expect read_rows("a,b\n,2\n", [])[0].required("a")
-    fails BadLine { line: 2, message: "the a is blank" }
+  expect read_rows("a,b\n,2\n", [])[0].required("a") fails BadLine {
+    line: 2,
+    message: "the a is blank",
+  }
 }
