@@ -6,6 +6,7 @@ import io
 import system
 import ./entries { read_entries }
 import ./points { Points, parse_penalty_points, penalty_format }
+import ./explanation { footnotes }
 import ./report { standings_table }
 import ./rulings { apply_rulings }
 import ./series { Code, Scoring, Series, parse_code }
@@ -87,7 +88,7 @@ fn run(options: Options) {
     })
   }
 
-  output = standings_table(rows, series.races, scoring.discards)
+  output = standings_table(rows, series.races, scoring.discards) + footnotes(rows)
   io.with_stdout(print => print(output)) catch e {
     fail Failure { fault: :lost_output, message: "the output is incomplete: {e.text()}" }
   }

@@ -30,6 +30,9 @@ const example_table = """
   4     FRA 301  Mistral     4    (5 SCP)  2        4         15     10
   5     GBR 96   Dunlin      5    (6 DNF)  3        6 DNC     20     14
 
+  GBR 47's redress is the average of 3 other races, before discards: 6.5 / 3 gives 2.2.
+  IRL 8 beats FRA 301, also on 10, by counted scores from best to worst: 1, 3, 6 against 2, 4, 4.
+
   """
 
 test "the example's standings" with scenarios {

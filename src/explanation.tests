@@ -1,0 +1,25 @@
+import ./entries { read_entries }
+import ./series { Scoring, Series }
+import ./standings { standings }
+import ./times { read_times }
+
+// The boats are B and A, in that order, and have the same handicap.
+fn two_boats(times: Str) -> List<Standing> {
+  fleet = read_entries("sail,handicap\nB,1\nA,1\n")
+  races = read_times("race,sail,elapsed\n{times}", fleet)
+  standings(Series { boats: fleet.boats, races }, Scoring {})
+}
+
+test "a series with no tie and no redress has no footnotes" {
+  expect footnotes(two_boats("1,A,1:00:00\n")) == ""
+}
+
+test "a tie that the last race settles says so" {
+  expect footnotes(two_boats("1,A,1:00:00\n2,B,1:00:00\n"))
+    == "\nB beats A, also on 4, by all scores from the last race backward: 1, 3 against 3, 1.\n"
+}
+
+test "a tie that nothing settles says so" {
+  expect footnotes(two_boats("1,B,1:00:00\n1,A,1:00:00\n"))
+    == "\nA and B share rank 1, since neither tie break separates them.\n"
+}
