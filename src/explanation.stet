@@ -1,8 +1,13 @@
 // Says how the scores and the ranks came about, so that a competitor can check them.
 import printf
+import unicode
+import ./clock { show_time }
 import ./points { Points, show_points }
 import ./ranking { merit }
-import ./standings { Standing }
+import ./report { show_place }
+import ./scorecard { Score }
+import ./series { Boat, Race }
+import ./standings { Outcome, Standing }
 
 // Returns a line for each boat with redress, and for each tie. They follow the table.
 pub fn footnotes(rows: [Standing]) -> Text {
@@ -43,3 +48,53 @@ fn tie_note(upper: Standing, lower: Standing) -> Text {
 fn compare(ours: [Points], theirs: [Points]) -> Text { "{list(ours)} against {list(theirs)}" }
 
 fn list(scores: [Points]) -> Text { scores.map(points => show_points(points)).join(", ") }
+
+// Returns one boat's races, each with its points and the reason for them, and then their sum.
+pub fn working(row: Standing, races: [Race]) -> Text {
+  var lines = List<List<Text>>()
+  for i, score in row.card.scores {
+    lines.push([
+      "  R{races[i].number}",
+      show_points(score.points),
+      treatment(score),
+      reason_for(row.outcomes[i], row.boat),
+    ])
+  }
+
+  counted = row.card.scores.filter(score => not score.is_discarded)
+  sum = counted.map(score => show_points(score.points)).join(" + ")
+  title = printf.replace_control_chars("{row.boat.sail} {row.boat.name}".trim_end())
+  "{title}, rank {show_place(row.rank)}\n{unicode.format_table(lines, [:left, :right])}"
+    + "  Total: {sum} = {show_points(row.card.total)}\n"
+}
+
+fn treatment(score: Score) -> Str {
+  if score.is_discarded {
+    "discarded"
+  } else if score.is_excludable {
+    "counts"
+  } else {
+    "must count"
+  }
+}
+
+fn reason_for(outcome: Outcome, boat: Boat) -> Text {
+  match outcome {
+    :placed(finish, added) => {
+      factor = boat.handicap.text().without_trailing_zeros()
+      var reason = "{show_time(finish.elapsed)} x {factor} = {show_time(finish.corrected)}, "
+      place = finish.place
+      reason.add(
+        if place.sharing == 1 {
+          "place {place.position}"
+        } else {
+          "shares places {place.position} to {place.position + place.sharing - 1}"
+        }
+      )
+      if added > 0 { reason.add(", plus {show_points(added)} for SCP") }
+      reason
+    }
+    :penalized(code, _) => "{code.label()}, {code.meaning}"
+    :redress => "RDG, the average of the races without redress"
+  }
+}

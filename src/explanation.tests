@@ -23,3 +23,11 @@ test "a tie that nothing settles says so" {
   expect footnotes(two_boats("1,B,1:00:00\n1,A,1:00:00\n"))
     == "\nA and B share rank 1, since neither tie break separates them.\n"
 }
+
+test "a sail number or a name can't send codes to the terminal" {
+  fleet = read_entries("sail,name,handicap\nA\u{1b}[2J,\"Two\nlines\",1\nB,,1\n")
+  races = read_times("race,sail,elapsed\n1,B,DNF\n", fleet)
+  rows = standings(Series { boats: fleet.boats, races }, Scoring {})
+  expect footnotes(rows).starts_with("\nA\u{fffd}[2J and B share rank 1")
+  expect working(rows[0], races).starts_with("A\u{fffd}[2J Two\u{fffd}lines, rank 1=\n")
+}

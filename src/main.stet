@@ -1,4 +1,4 @@
-// regatta ENTRIES TIMES [RULINGS] [--discards N] [--penalty CODE=POINTS]...
+// regatta ENTRIES TIMES [RULINGS] [--discards N] [--penalty CODE=POINTS]... [--explain]
 //
 // Reads the command line and the files, and prints the standings. No other module uses a port.
 import cli
@@ -6,7 +6,7 @@ import io
 import system
 import ./entries { read_entries }
 import ./points { Points, parse_penalty_points, penalty_format }
-import ./explanation { footnotes }
+import ./explanation { footnotes, working }
 import ./report { standings_table }
 import ./rulings { apply_rulings }
 import ./series { Code, Scoring, Series, parse_code }
@@ -21,6 +21,7 @@ data Options {
   rulings: cli.File?,             // columns race, sail, ruling and points
   discards: Size = 0,             // how many worst scores each boat drops
   penalties: List<(Text, Text)>,  // a penalty's value, as in DNF=12 (default: entries + 1)
+  explain: Bool,                  // show the working for every boat and race
 }
 
 Options is cli.Cli {
@@ -28,7 +29,8 @@ Options is cli.Cli {
   times as "TIMES",
   rulings as "RULINGS",
   discards as "-d --discards N",
-  penalties as "-p --penalty CODE=POINTS"
+  penalties as "-p --penalty CODE=POINTS",
+  explain as "-e --explain"
 }
 
 table Fault   | exit_code: u8 {
@@ -88,7 +90,11 @@ fn run(options: Options) {
     })
   }
 
-  output = standings_table(rows, series.races, scoring.discards) + footnotes(rows)
+  var output = standings_table(rows, series.races, scoring.discards) + footnotes(rows)
+  if options.explain {
+    for row in rows { output.add("\n{working(row, series.races)}") }
+  }
+
   io.with_stdout(print => print(output)) catch e {
     fail Failure { fault: :lost_output, message: "the output is incomplete: {e.text()}" }
   }

@@ -42,6 +42,24 @@ test "the example's standings" with scenarios {
   })
 }
 
+test "--explain adds each boat's working" with scenarios {
+  with_example(() => {
+    stdout = run_command("entries times rulings -d 1 --explain").stdout
+    expect stdout.starts_with(example_table)
+    expect stdout.contains("""
+      IRL 8 Shearwater, rank 3
+        R1  1  counts      0:56:40 x 1.05 = 0:59:30, place 1
+        R2  3  discarded   0:55:30 x 1.05 = 0:58:17, place 3
+        R3  6  must count  DNE, disqualified, and not excludable
+        R4  3  counts      0:49:30 x 1.05 = 0:51:59, place 3
+        Total: 1 + 6 + 3 = 10
+      """)
+    expect stdout.contains("R2  1.5  counts     1:00:00 x 0.95 = 0:57:00, shares places 1 to 2\n")
+    expect stdout.contains("R3  2.2  counts     RDG, the average of the races without redress\n")
+    expect stdout.contains("R2  5  discarded  1:08:20 x 0.9 = 1:01:30, place 4, plus 1 for SCP\n")
+  })
+}
+
 test "the scorer gives penalties their values, and the rulings can be left out" with scenarios {
   with_example(() => {
     stdout = run_command("entries times -p dnf=7.5 --penalty DNC=9").stdout
