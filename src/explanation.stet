@@ -6,7 +6,7 @@ import ./points { Points, show_points }
 import ./ranking { merit }
 import ./report { show_place }
 import ./scorecard { Score }
-import ./series { Boat, Race }
+import ./series { Boat, Code, Race }
 import ./standings { Outcome, Standing }
 
 // Returns a line for each boat with redress, and for each tie. They follow the table.
@@ -97,4 +97,32 @@ fn reason_for(outcome: Outcome, boat: Boat) -> Text {
     :penalized(code, _) => "{code.label()}, {code.meaning}"
     :redress => "RDG, the average of the races without redress"
   }
+}
+
+// A penalty's value is the scorer's to choose, but one that beats a finisher's place is probably a
+// slip. Returns a warning for each code that does, with the first race in which it does.
+pub fn lenient_penalties(rows: [Standing], races: [Race]) -> List<Text> {
+  var warnings = List<Text>()
+  for code in Code.all {
+    for i, race in races {
+      if not beats_a_finisher(code, rows.map(row => row.outcomes[i])) { continue }
+      warnings.push("in race {race.number}, {code.label()} scores better than a boat that finished")
+      break
+    }
+  }
+
+  warnings
+}
+
+fn beats_a_finisher(code: Code, race: [Outcome]) -> Bool {
+  places = race.filter_map(outcome => if outcome is :placed(finish, _) {
+    finish.place.points()
+  } else {
+    none
+  })
+
+  last_place = places.max() else return false
+  race.any(
+    outcome => outcome is :penalized(given, points) and given == code and points < last_place
+  )
 }

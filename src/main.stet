@@ -6,7 +6,7 @@ import io
 import system
 import ./entries { read_entries }
 import ./points { Points, parse_penalty_points, penalty_format }
-import ./explanation { footnotes, working }
+import ./explanation { footnotes, lenient_penalties, working }
 import ./report { standings_table }
 import ./rulings { apply_rulings }
 import ./series { Code, Scoring, Series, parse_code }
@@ -88,6 +88,10 @@ fn run(options: Options) {
       :nothing_to_average(sail) =>
         "{sail} has redress in every race, so there's no other race to average"
     })
+  }
+
+  for warning in lenient_penalties(rows, series.races) {
+    io.print_error("regatta: warning: {warning}")
   }
 
   var output = standings_table(rows, series.races, scoring.discards) + footnotes(rows)

@@ -67,6 +67,16 @@ test "the scorer gives penalties their values, and the rulings can be left out" 
   })
 }
 
+test "a penalty that beats a finisher is used, with a warning" with scenarios {
+  with_example(() => {
+    expect run_command("entries times -p DNF=4").stderr == ""
+    result = run_command("entries times -p DNF=3.9")
+    expect result.exit_code == 0 and result.stdout.contains("3.9 DNF")
+    expect result.stderr
+      == "regatta: warning: in race 2, DNF scores better than a boat that finished\n"
+  })
+}
+
 test "a mistake in a file is named, and no standings are printed" with scenarios {
   with_example(() => {
     write_file("typo", "race,sail,ruling,points\n1,GBR 21,DSQ,\n")
