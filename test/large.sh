@@ -1,0 +1,32 @@
+#!/bin/sh
+# Scores a series that's larger than any real one, with its lines in two orders.
+set -eu
+boats=${BOATS:-2000}
+races=${RACES:-100}
+
+# Boat b takes b seconds over the hour, so it's placed b in every race. Every tenth boat has redress
+# in race 1, which averages to the same.
+awk -v boats="$boats" 'BEGIN { for (b = 1; b <= boats; b++) print "S" b ",1" }' > entries
+awk -v boats="$boats" -v races="$races" 'BEGIN {
+  for (r = 1; r <= races; r++)
+    for (b = 1; b <= boats; b++)
+      printf "%d,S%d,%d:%02d:%02d\n", r, b, 1 + b / 3600, b / 60 % 60, b % 60
+}' > times
+awk -v boats="$boats" 'BEGIN { for (b = 10; b <= boats; b += 10) print "1,S" b ",RDG," }' > rulings
+
+# The arguments are a command that puts each file's lines in some order.
+score() {
+  { echo sail,handicap; "$@" entries; } > entries.csv
+  { echo race,sail,elapsed; "$@" times; } > times.csv
+  { echo race,sail,ruling,points; "$@" rulings; } > rulings.csv
+  "$PROGRAM" entries.csv times.csv rulings.csv --discards 10 --explain
+}
+
+score cat > forward
+score sort -r > backward
+cmp forward backward
+
+awk -v boats="$boats" -v races="$races" '
+  NR > 3 && NR <= 3 + boats && $1 == NR - 3 && $2 == "S" $1 && $NF == $1 * (races - 10) { right++ }
+  END { if (right != boats) { print right + 0 " of " boats " lines are right"; exit 1 } }
+' forward
