@@ -1,6 +1,5 @@
 // Compares the whole command with a slow model, which is written from the rules in README.md and
 // calls none of the program's code. The model counts points in tenths.
-import arrays
 import random
 import server/scenarios { run_command, write_file }
 import ./main as command
@@ -199,13 +198,19 @@ test "the standings match the model, in any order of lines" (
   check_series(races, ratings, discards, seed)
 }
 
+fn finish_in(time: Time) -> Day { Day { sailed: :timed(time), ruling: :nothing } }
+
 // Rulings spread the totals out, so these series have none, and often need a tie break.
 test "close series match the model, in any order of lines" (
   times: [[Time; 4]; 4],
   discards: Discards,
   seed: u64,
 ) with scenarios {
-  races =
-    times.map(race => arrays.map(race, time => Day { sailed: :timed(time), ruling: :nothing }))
+  races = times.map(race => [
+    finish_in(race[0]),
+    finish_in(race[1]),
+    finish_in(race[2]),
+    finish_in(race[3]),
+  ])
   check_series(races, [:scratch; 4], discards, seed)
 }
