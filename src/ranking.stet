@@ -52,6 +52,9 @@ pub fn Merit.beats(self, other: Merit) -> Bool {
 
 // Boats that no tie break separates share a rank.
 pub fn Merit.rank_in(self, fleet: [Merit]) -> Place {
+  // The first rank goes to exactly those that nobody beats.
+  claim (result.position == 1) == every other in fleet { not other.beats(self) }
+
   Place {
     position: 1 + fleet.count(other => other.beats(self)),
     sharing: fleet.count(other => other == self),
@@ -61,6 +64,12 @@ pub fn Merit.rank_in(self, fleet: [Merit]) -> Place {
 pub proof fn better_merit_ranks_higher(fleet: [Merit], a: Merit, b: Merit) {
   require fleet.has(a), a.beats(b)
   claim a.rank_in(fleet).position < b.rank_in(fleet).position
+}
+
+// No trophy is shared by boats whose scores differ.
+pub proof fn only_level_boats_share_a_rank(fleet: [Merit], a: Merit, b: Merit) {
+  require fleet.has(a), fleet.has(b), a != b
+  claim a.rank_in(fleet).position != b.rank_in(fleet).position
 }
 
 pub proof fn order_never_decides(listed: [Merit], relisted: [Merit], own: Merit) {

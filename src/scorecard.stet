@@ -29,7 +29,8 @@ pub fn Scorecard.new(awards: [Award], discards: Size) -> Scorecard {
     every i, score in result.scores {
       match awards[i] {
         :excludable(points) => score.is_excludable and score.points == points
-        :non_excludable(points) => not score.is_discarded and score.points == points
+        :non_excludable(points) =>
+          not score.is_excludable and not score.is_discarded and score.points == points
         :redress => score.is_excludable and is_average_of(awards, score.points)
       }
     }
