@@ -24,3 +24,21 @@
 5. The order of the lines in the files never changes the standings.
 6. No time or ruling is silently lost. A line that can't be understood, or that contradicts
    another, stops the command, and no standings are printed.
+
+## Other rules
+
+- The series' races are those with a line in the times, in the order of their numbers, which may
+  have gaps. To abandon a race, take out its lines. A race that nobody finished is still scored.
+- A ruling for a race or a boat that doesn't exist is refused, and so is a second entry for a sail
+  number, or a second time for a boat in a race.
+- A line that gives an elapsed time and a finish is refused unless they agree. A finish that isn't
+  after its start is refused, and not taken for the next day.
+- Redress replaces the boat's score even if its own finish was better, and can be discarded.
+- SCP is refused for a boat with no time. Its score isn't capped at a DNF's.
+- A value for one code sets no other: `--penalty DSQ=10` leaves DNE at its default.
+- A penalty that scores better than a finisher's place is used, with a warning on standard error.
+- Boats that share a rank are listed by sail number, as text, and the ranks that they cover are
+  skipped.
+- A handicap is above 0 and below 10,000, with up to 6 decimals. A penalty is above 0 and up to
+  1,000,000, with up to 1 decimal. A time has whole seconds and is under 100,000 hours. Anything
+  else is refused, and never rounded.
