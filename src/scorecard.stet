@@ -25,6 +25,12 @@ pub fn Scorecard.new(awards: [Award], discards: Size) -> Scorecard {
   claim fails == (awards.size > 0 and every award in awards { award is :redress })
   claim if succeeds { result.scores.size == awards.size }
   claim if succeeds { has_right_discards(result.scores, discards) }
+  claim if succeeds { earliest_are_discarded(result.scores) }
+  claim if succeeds {
+    result.average.sum.units == earned_tenths(awards)
+      and result.average.races == awards.count(award => award is not :redress)
+  }
+
   claim if succeeds {
     every i, score in result.scores {
       match awards[i] {
@@ -73,12 +79,14 @@ pub fn Average.points(self) -> Points {
 // `points` is the average of the awards that aren't redress, to the nearest tenth. 0.05 rounds up.
 pub spec fn is_average_of(awards: [Award], points: Points) -> Bool {
   races = awards.count(award => award is not :redress)
-  tenths = awards.sum(award => match award {
+  -races < 2 * (points.units * races - earned_tenths(awards)) <= races
+}
+
+pub spec fn earned_tenths(awards: [Award]) -> Int {
+  awards.sum(award => match award {
     :excludable(earned) | :non_excludable(earned) => earned.units
     :redress => 0
   })
-
-  -races < 2 * (points.units * races - tenths) <= races
 }
 
 // Discards
@@ -128,9 +136,22 @@ pub spec fn only_worst_are_discarded(scores: [Score]) -> Bool {
   }
 }
 
+// Of equal scores that could be dropped, none is kept in an earlier race than one that's dropped.
+pub spec fn earliest_are_discarded(scores: [Score]) -> Bool {
+  every later, dropped in scores {
+    every earlier in 0..later {
+      score = scores[earlier]
+      if dropped.is_discarded and score.is_excludable and score.points == dropped.points {
+        score.is_discarded
+      }
+    }
+  }
+}
+
 fn discard_worst(edit scores: List<Score>, allowed: Size) {
   proved require every score in scores { not score.is_discarded }
   claim has_right_discards(scores, allowed)
+  claim earliest_are_discarded(scores)
   claim scores.size == old scores.size
   claim every i, score in scores {
     score.points == (old scores)[i].points and score.is_excludable == (old scores)[i].is_excludable
@@ -139,6 +160,7 @@ fn discard_worst(edit scores: List<Score>, allowed: Size) {
   for done in 0..allowed {
     invariant scores.count(score => score.is_discarded) == done
     invariant only_worst_are_discarded(scores)
+    invariant earliest_are_discarded(scores)
 
     worst = find_worst(scores) else return
     scores[worst].is_discarded = true

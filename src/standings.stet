@@ -81,8 +81,24 @@ fn place_finishers(race: Race, boats: [Boat]) -> List<Finish?> {
   finishes
 }
 
+// A finisher earns the middle of the places that it shares, plus what was added. A penalty earns
+// its value, and only a DNE has to count. Redress, and nothing else, is left to be averaged.
+spec fn is_award_for(award: Award, outcome: Outcome) -> Bool {
+  match outcome {
+    :placed(finish, added) => {
+      first = finish.place.position
+      last = first + finish.place.sharing - 1
+      award is :excludable(points) and points.units == 5 * (first + last) + added.units
+    }
+    :penalized(:dne, points) => award == :non_excludable(points)
+    :penalized(_, points) => award == :excludable(points)
+    :redress => award is :redress
+  }
+}
+
 fn Outcome.award(self) -> Award {
   claim (result is :non_excludable(_)) == (self is :penalized(:dne, _))
+  claim is_award_for(result, self)
 
   match self {
     :placed(finish, added) => :excludable(finish.place.points() + added)
