@@ -3,7 +3,7 @@ import ./points { Points }
 import ./race { Elapsed, Place, corrected_time, places }
 import ./ranking { merit }
 import ./scorecard { Award, Scorecard }
-import ./series { Boat, Code, Race, Scoring, Series }
+import ./series { Boat, Code, Race, Result, Scoring, Series }
 
 pub data Finish { elapsed: Elapsed, corrected: Int, place: Place }
 
@@ -50,9 +50,62 @@ pub fn standings(series: Series, scoring: Scoring) -> List<Standing> {
   rows
 }
 
+// Scoring a race
+
+// The corrected time with which a boat takes a place. A penalized boat takes none.
+spec fn racing_time(boat: Boat, sailed: Result) -> Int? {
+  match sailed {
+    :finished(elapsed, _) | :redress(some(elapsed)) => corrected_time(elapsed, boat.handicap)
+    :penalized(_, _) | :redress(none) => none
+  }
+}
+
+spec fn racing_times(race: Race, boats: [Boat]) -> [Int?] {
+  range_list(0, min(boats.size, race.results.size)).map(i => racing_time(boats[i], race.results[i]))
+}
+
+// `times` has every boat's racing time, including this one's.
+spec fn is_finish_of(finish: Finish, elapsed: Elapsed, boat: Boat, times: [Int?]) -> Bool {
+  finish.elapsed == elapsed
+    and finish.corrected == corrected_time(elapsed, boat.handicap)
+    and finish.place.position
+      == 1 + times.count(other => other is some(time) and time < finish.corrected)
+    and finish.place.sharing
+      == times.count(other => other is some(time) and time == finish.corrected)
+}
+
+// A penalty's value comes from its ruling, or else from the scorer, or else is the entries plus 1.
+spec fn is_outcome_of(
+  outcome: Outcome,
+  boat: Boat,
+  sailed: Result,
+  times: [Int?],
+  scoring: Scoring,
+) -> Bool {
+  match sailed {
+    :finished(elapsed, ruled) => outcome is :placed(finish, added)
+      and is_finish_of(finish, elapsed, boat, times)
+      and added == ruled
+    :penalized(code, some(ruled)) => outcome == :penalized(code, ruled)
+    :penalized(code, none) => outcome is :penalized(given, points)
+      and given == code
+      and points.units
+        == if scoring.penalties.get(code) is some(value) {
+          value.units
+        } else {
+          10 * (times.size + 1)
+        }
+    :redress(_) => outcome is :redress
+  }
+}
+
 // Returns an outcome for every boat, in the order of `boats`.
 fn score_race(race: Race, boats: [Boat], scoring: Scoring) -> List<Outcome> {
   require race.results.size == boats.size
+  claim result.size == boats.size
+  claim every i, boat in boats {
+    is_outcome_of(result[i], boat, race.results[i], racing_times(race, boats), scoring)
+  }
 
   finishes = place_finishers(race, boats)
   List.filled_by(boats.size, i => match race.results[i] {
@@ -65,15 +118,56 @@ fn score_race(race: Race, boats: [Boat], scoring: Scoring) -> List<Outcome> {
 
 // Returns each boat's finish, in the order of `boats`, or none for a boat that takes no place.
 fn place_finishers(race: Race, boats: [Boat]) -> List<Finish?> {
+  proved require race.results.size == boats.size
+  claim result.size == boats.size
+  claim every i, boat in boats {
+    match race.results[i].elapsed() {
+      some(elapsed) =>
+        result[i] is some(finish) and is_finish_of(finish, elapsed, boat, racing_times(race, boats))
+      none => result[i] is none
+    }
+  }
+
+  spec all_times = racing_times(race, boats)
   var finishers = List<(Int, Elapsed)>(), times = List<Int>()
-  for i, result in race.results {
-    elapsed = result.elapsed() else continue
+  for i, sailed in race.results {
+    invariant finishers.size == times.size
+    invariant every at, (boat, elapsed) in finishers {
+      0 <= boat < i
+        and race.results[boat].elapsed() == elapsed
+        and times[at] == corrected_time(elapsed, boats[boat].handicap)
+    }
+
+    invariant every boat in 0..i {
+      race.results[boat].elapsed() is none or any finisher in finishers { finisher.0 == boat }
+    }
+
+    invariant every own: Int {
+      times.count(time => time < own)
+        == all_times[..i].count(other => other is some(time) and time < own)
+    }
+
+    invariant every own: Int {
+      times.count(time => time == own)
+        == all_times[..i].count(other => other is some(time) and time == own)
+    }
+
+    elapsed = sailed.elapsed() else continue
     finishers.push((i, elapsed))
     times.push(corrected_time(elapsed, boats[i].handicap))
   }
 
   var finishes = List<Finish?>.filled(boats.size, none)
   for at, place in places(times) {
+    invariant finishes.size == boats.size
+    invariant every finisher in finishers[..at] { finishes[finisher.0] is not none }
+    invariant every i, boat in boats {
+      if finishes[i] is some(finish) {
+        race.results[i].elapsed() is some(elapsed)
+          and is_finish_of(finish, elapsed, boat, all_times)
+      }
+    }
+
     (i, elapsed) = finishers[at]
     finishes[i] = Finish { elapsed, corrected: times[at], place }
   }
