@@ -21,18 +21,14 @@ pub type Scorecard {
 // The boat has redress in every race.
 pub data NothingToAverage {}
 
-pub fn Scorecard.new(awards: [Award], discards: Size) -> Scorecard {
-  claim fails == (awards.size > 0 and every award in awards { award is :redress })
-  claim if succeeds { result.scores.size == awards.size }
-  claim if succeeds { has_right_discards(result.scores, discards) }
-  claim if succeeds { earliest_are_discarded(result.scores) }
-  claim if succeeds {
-    result.average.sum.units == earned_tenths(awards)
-      and result.average.races == awards.count(award => award is not :redress)
-  }
-
-  claim if succeeds {
-    every i, score in result.scores {
+// The card has a score for each award, and the right ones are discarded.
+pub spec fn is_card_of(card: Scorecard, awards: [Award], discards: Int) -> Bool {
+  card.scores.size == awards.size
+    and has_right_discards(card.scores, discards)
+    and earliest_are_discarded(card.scores)
+    and card.average.sum.units == earned_tenths(awards)
+    and card.average.races == awards.count(award => award is not :redress)
+    and every i, score in card.scores {
       match awards[i] {
         :excludable(points) => score.is_excludable and score.points == points
         :non_excludable(points) =>
@@ -40,7 +36,11 @@ pub fn Scorecard.new(awards: [Award], discards: Size) -> Scorecard {
         :redress => score.is_excludable and is_average_of(awards, score.points)
       }
     }
-  }
+}
+
+pub fn Scorecard.new(awards: [Award], discards: Size) -> Scorecard {
+  claim fails == (awards.size > 0 and every award in awards { award is :redress })
+  claim if succeeds { is_card_of(result, awards, discards) }
 
   average = Average {
     sum: awards.sum(award => award.own_points()),
