@@ -1,4 +1,6 @@
 // Scores a whole series, and keeps the working so that a report can explain each total.
+part proofs/entry_order
+
 import ./points { Points }
 import ./race { Elapsed, Place, corrected_time, places }
 import ./ranking { Merit, merit }
