@@ -166,3 +166,46 @@ fn discard_worst(edit scores: List<Score>, allowed: Size) {
     scores[worst].is_discarded = true
   }
 }
+
+// The rules leave nothing to choose: the same awards always make the same card.
+pub proof fn only_one_card(a: Scorecard, b: Scorecard, awards: [Award], discards: Int) {
+  require is_card_of(a, awards, discards), is_card_of(b, awards, discards)
+  claim a == b
+
+  prove every i, score in a.scores { score.points == b.scores[i].points } by {
+    if awards[i] is :redress { only_one_average(awards, score.points, b.scores[i].points) }
+  }
+
+  prove every i in 0..awards.size { a.scores[i] == b.scores[i] } by {
+    same_discard(a.scores, b.scores, discards, i)
+    same_discard(b.scores, a.scores, discards, i)
+  }
+
+  prove a.scores == b.scores
+}
+
+proof fn only_one_average(awards: [Award], a: Points, b: Points) {
+  require is_average_of(awards, a), is_average_of(awards, b)
+  claim a == b
+}
+
+// If only `a` dropped this score, it would also drop all that `b` does, and so one too many.
+proof fn same_discard(a: [Score], b: [Score], allowed: Int, at: Int) {
+  require a.size == b.size, 0 <= at < a.size
+  require every i, score in a {
+    score.points == b[i].points and score.is_excludable == b[i].is_excludable
+  }
+
+  require has_right_discards(a, allowed), earliest_are_discarded(a)
+  require has_right_discards(b, allowed), earliest_are_discarded(b)
+  claim if a[at].is_discarded { b[at].is_discarded }
+
+  if a[at].is_discarded and not b[at].is_discarded {
+    prove every i, score in b {
+      if score.is_discarded { a[i].is_discarded }
+    }
+
+    prove a.count(score => score.is_excludable) == b.count(score => score.is_excludable)
+    prove b.count(score => score.is_discarded) < a.count(score => score.is_discarded)
+  }
+}

@@ -4,7 +4,7 @@ part proofs/entry_order
 import ./points { Points }
 import ./race { Elapsed, Place, corrected_time, places }
 import ./ranking { Merit, merit }
-import ./scorecard { Award, Scorecard, is_card_of }
+import ./scorecard { Award, Scorecard, is_card_of, only_one_card }
 import ./series { Boat, Code, Race, Result, Scoring, Series }
 
 pub data Finish { elapsed: Elapsed, corrected: Int, place: Place }

@@ -10,6 +10,148 @@ pub spec fn is_relisting<T: Exact>(listed: [T], relisted: [T], order: [Int]) -> 
     }
 }
 
+// The two series differ only in the order of their boats.
+pub spec fn is_same_series(listed: Series, relisted: Series, order: [Int]) -> Bool {
+  is_relisting(listed.boats, relisted.boats, order)
+    and listed.races.size == relisted.races.size
+    and every r, race in listed.races {
+      is_relisting(race.results, relisted.races[r].results, order)
+    }
+}
+
+// The standings are the same, row for row. `read_entries` refuses a repeated sail number.
+pub proof fn entry_order_changes_no_row(
+  listed: Series,
+  relisted: Series,
+  order: [Int],
+  scoring: Scoring,
+) {
+  require is_same_series(listed, relisted, order)
+  require listed.boats.all_distinct(boat => boat.sail)
+  claim if standings(listed, scoring) returns rows and standings(relisted, scoring) returns again {
+    rows == again
+  }
+
+  if standings(listed, scoring) returns rows and standings(relisted, scoring) returns again {
+    if rows_as_entered(listed, scoring) returns entered
+        and rows_as_entered(relisted, scoring) returns reentered {
+      same_rows(entered, reentered, listed, relisted, order, scoring)
+      relisting_is_permutation(entered, reentered, order)
+      prove is_permutation(rows, entered)
+      prove is_permutation(again, reentered)
+      prove entered.all_distinct(row => row.boat.sail)
+      permutation_distinct(entered, reentered, row => row.boat.sail)
+      permutation_distinct(again, reentered, row => row.boat.sail)
+      only_one_order(rows, again)
+    }
+  }
+}
+
+// Nor does the order decide whether a series can be scored.
+pub proof fn entry_order_causes_no_refusal(
+  listed: Series,
+  relisted: Series,
+  order: [Int],
+  scoring: Scoring,
+) {
+  require is_same_series(listed, relisted, order)
+  claim if standings(listed, scoring) returns _ { not (standings(relisted, scoring) fails) }
+
+  prove every at, from in order {
+    if has_only_redress(relisted, at) { has_only_redress(listed, from) }
+  }
+}
+
+proof fn same_rows(
+  rows: [Standing],
+  again: [Standing],
+  listed: Series,
+  relisted: Series,
+  order: [Int],
+  scoring: Scoring,
+) {
+  require is_same_series(listed, relisted, order)
+  require rows.size == listed.boats.size, again.size == relisted.boats.size
+  require every entry, row in rows {
+    is_row_of(row, entry, listed, scoring) and has_right_rank(row, rows)
+  }
+
+  require every entry, row in again {
+    is_row_of(row, entry, relisted, scoring) and has_right_rank(row, again)
+  }
+
+  claim is_relisting(rows, again, order)
+
+  prove every at, from in order {
+    again[at].outcomes == rows[from].outcomes and again[at].card == rows[from].card
+  } by {
+    same_scores(rows[from], again[at], at, listed, relisted, order, scoring)
+  }
+
+  relisting_is_permutation(rows.map(row => row.card), again.map(row => row.card), order)
+  prove every at, from in order { again[at].rank == rows[from].rank } by {
+    same_rank(rows[from], again[at], rows, again)
+  }
+}
+
+proof fn same_scores(
+  a: Standing,
+  b: Standing,
+  at: Int,
+  listed: Series,
+  relisted: Series,
+  order: [Int],
+  scoring: Scoring,
+) {
+  require is_same_series(listed, relisted, order), 0 <= at < order.size
+  require is_row_of(a, order[at], listed, scoring), is_row_of(b, at, relisted, scoring)
+  claim a.outcomes == b.outcomes and a.card == b.card
+
+  prove every r, race in listed.races { a.outcomes[r] == b.outcomes[r] } by {
+    same_racing_times(race, listed.boats, relisted.races[r], relisted.boats, order)
+    only_one_outcome(
+      a.outcomes[r],
+      b.outcomes[r],
+      a.boat,
+      race.results[order[at]],
+      racing_times(race, listed.boats),
+      racing_times(relisted.races[r], relisted.boats),
+      scoring,
+    )
+  }
+
+  prove a.outcomes == b.outcomes
+
+  only_one_card(a.card, b.card, a.outcomes.map(outcome => outcome.award()), scoring.discards)
+}
+
+proof fn same_rank(a: Standing, b: Standing, rows: [Standing], again: [Standing]) {
+  require is_permutation(rows.map(row => row.card), again.map(row => row.card))
+  require a.card == b.card, has_right_rank(a, rows), has_right_rank(b, again)
+  claim a.rank == b.rank
+
+  cards = rows.map(row => row.card)
+  relisted = again.map(row => row.card)
+  own = merit(a.card)
+  prove a.rank.position == 1 + cards.count(card => merit(card).beats(own))
+  prove b.rank.position == 1 + relisted.count(card => merit(card).beats(own))
+  prove a.rank.sharing == cards.count(card => merit(card) == own)
+  prove b.rank.sharing == relisted.count(card => merit(card) == own)
+}
+
+proof fn only_one_order(rows: [Standing], again: [Standing]) {
+  require is_permutation(rows, again), again.all_distinct(row => row.boat.sail)
+  require is_in_rank_order(rows), is_in_rank_order(again)
+  claim rows == again
+
+  permutation_distinct(rows, again, row => row.boat.sail)
+  permutation_sorted(
+    rows,
+    again,
+    (a, b) => (a.rank.position, a.boat.sail[..]) < (b.rank.position, b.boat.sail[..]),
+  )
+}
+
 // In a race of any size, a boat has the same place and points wherever it was entered.
 pub proof fn entry_order_changes_no_outcome(
   race: Race,
