@@ -16,6 +16,7 @@ pub fn read_rows(text: Str, required: [Str]) -> List<Row> {
 
 fn parse_rows(text: Str, required: [Str]) -> List<Row> {
   var reader = csv.named_reader(text, ',')
+  check_quotes(reader.names, reader.line)
   reader.rename_columns(name => unicode.name_key(name))
   for column in required {
     if not reader.names.any(name => name == column) {
@@ -25,6 +26,7 @@ fn parse_rows(text: Str, required: [Str]) -> List<Row> {
 
   var rows = List<Row>()
   while reader.next() {
+    check_quotes(reader.row, reader.line)
     var cells = Map<Text, Text>()
     for i, cell in reader.row {
       trimmed = unicode.trim(cell)
@@ -35,6 +37,19 @@ fn parse_rows(text: Str, required: [Str]) -> List<Row> {
   }
 
   rows
+}
+
+// To CSV, two stray quotes in a column, such as ditto marks, make one cell of all that's between
+// them, and the lines in it would be lost. Such a cell holds the end of one row and the start of
+// another, which tells it from a note that just has several lines.
+fn check_quotes(cells: [Text], line: Int) {
+  for column, cell in cells {
+    (first_line, some(rest)) = cell.cut('\n') else continue
+    last_line = rest.cut_last('\n').1 else rest
+    if first_line.count(",") >= cells.size - 1 - column and last_line.count(",") >= column {
+      fail BadLine { line, message: "a quote here runs on into the next line, and would hide it" }
+    }
+  }
 }
 
 // Returns none if the cell is blank, or the file has no such column.

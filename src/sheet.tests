@@ -22,3 +22,24 @@ test "a file with the wrong shape is refused" {
     message: "the a is blank",
   }
 }
+
+fn refusal(text: Str) -> Text? {
+  _ = read_rows(text, ["a", "b"]) catch e { return "line {e.line}: {e.message}" }
+  none
+}
+
+test "stray quotes can't hide the lines between them" {
+  (text, line) = each(
+    ("a,b,note\n1,2,wet\n3,4,\"\n5,6,\"\n", 3),
+    ("a,b,note\r\n1,2,\"wet\r\n3,4,\r\n5,6,windy\"\r\n", 2),
+    ("a,note,b\n1,\",2\n3,\",4\n", 2),
+    ("note,a,b\n\",1,2\n\",3,4\n", 2),
+    ("a,b,\"note\n1,2,wet\"\n", 1),
+  )
+  expect refusal(text) == "line {line}: a quote here runs on into the next line, and would hide it"
+}
+
+test "a note can have several lines, and commas" {
+  note = "Rule 10, port tack,\nlost her mast, and retired"
+  expect read_rows("a,b,note\n1,2,\"{note}\"\n", [])[0].required("note") == note
+}
