@@ -33,6 +33,8 @@
   number, or a second time for a boat in a race.
 - A line that gives an elapsed time and a finish is refused unless they agree. A finish that isn't
   after its start is refused, and not taken for the next day.
+- A start that's filled in has to be a time, or the same code as the line's result, even if the
+  result doesn't need it.
 - A quoted cell may have several lines, but is refused if they have enough commas to be the end of
   one row and the start of another. Two ditto marks (") in a column would otherwise hide a line.
 - Redress replaces the boat's score even if its own finish was better, and can be discarded.

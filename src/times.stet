@@ -41,12 +41,23 @@ pub fn race_number(row: Row) -> Int {
 
 // A line gives an elapsed time, or a start and a finish. If it gives both, they have to agree.
 fn read_result(row: Row) -> Result {
-  match (result_in(row, "elapsed", from_start: false), result_in(row, "finish", from_start: true)) {
+  sailed = match (
+    result_in(row, "elapsed", from_start: false),
+    result_in(row, "finish", from_start: true),
+  ) {
     (some(elapsed), some(finish)) if elapsed != finish =>
       fail row.problem("the elapsed time doesn't agree with the start and the finish")
     (some(result), _) | (none, some(result)) => result
     (none, none) => fail row.problem("there's neither an elapsed time nor a finish")
   }
+
+  // A start that isn't needed is still read, or an OCS that was written there would be lost.
+  if row.optional("start") is some(cell) and parse_time(cell) is none {
+    repeats_code = sailed is :penalized(code, _) and parse_code(cell) == code
+    if not repeats_code { fail row.misfit("start", "a time as H:MM:SS") }
+  }
+
+  sailed
 }
 
 // Returns none if the cell is blank.

@@ -38,6 +38,15 @@ test "a line without one clear result is refused" {
   expect result_of(cells) fails BadLine { line: 2, .. }
 }
 
+test "a start is refused unless it's a time or the line's own code, even if it isn't needed" {
+  expect result_of("13:00:00,,1:00:00") == :finished(3600, 0)
+  expect result_of("dns,DNS,") == :penalized(:dns, none)
+  expect result_of(each("OCS,,1:00:00", "OCS,DNF,", "noon,,1:00:00", "noon,DNF,")) fails BadLine {
+    line: 2,
+    ..,
+  }
+}
+
 test "a line has to name a race and an entered boat, once" {
   expect races("race,sail,elapsed\n{each("0", "one", "1.5", "")},A,DNF\n") fails BadLine {
     line: 2,
