@@ -5,6 +5,12 @@ import ./series { Boat }
 import ./sheet { BadLine, Row, read_rows }
 
 pub type Fleet { pub readonly boats: List<Boat>, index_by_sail: Map<Text, Size> }
+  // A sail number leads to its own boat, and so no two boats have the same one.
+  claim every i, boat in @boats { @index_by_sail.get(unicode.name_key(boat.sail)) == i }
+  claim every key, i in @index_by_sail {
+    i < @boats.size and unicode.name_key(@boats[i].sail) == key
+  }
+  claim @boats.all_distinct(boat => boat.sail)
 
 pub fn read_entries(text: Str) -> Fleet {
   rows = read_rows(text, ["sail", "handicap"])
@@ -12,8 +18,20 @@ pub fn read_entries(text: Str) -> Fleet {
     fail BadLine { line: 1, message: "no boats follow the heading" }
   }
 
+  fleet_from(rows)
+}
+
+fn fleet_from(rows: [Row]) -> Fleet {
+  // Each line is a boat, with that line's sail number and handicap.
+  claim if succeeds {
+    result.boats.size == rows.size and every i, boat in result.boats { is_entry_for(rows[i], boat) }
+  }
+
   var fleet = Fleet { boats: [], index_by_sail: Map() }
-  for row in rows {
+  for at, row in rows {
+    invariant fleet.boats.size == at
+      and every i, boat in fleet.boats { is_entry_for(rows[i], boat) }
+
     sail = row.required("sail")
     key = unicode.name_key(sail)
     if fleet.index_by_sail.get(key) is some(earlier) {
@@ -29,10 +47,27 @@ pub fn read_entries(text: Str) -> Fleet {
   fleet
 }
 
+spec fn is_entry_for(row: Row, boat: Boat) -> Bool {
+  row.optional("sail") == boat.sail[..]
+    and row.optional("handicap") is some(cell)
+    and parse_handicap(cell) == boat.handicap
+}
+
 fn parse_handicap(text: Str) -> Handicap? { Handicap.of(try Factor.read(text)) }
 
 // Returns the position in `boats` of the boat that a row of another file is about.
 pub fn Fleet.find(self, row: Row) -> Size {
+  claim if succeeds {
+    result < @boats.size
+      and unicode.name_key(@boats[result].sail) == unicode.name_key(row.required("sail"))
+  }
+
+  claim if row.optional("sail") is some(sail) {
+    every boat in @boats {
+      if unicode.name_key(boat.sail) == unicode.name_key(sail) { succeeds }
+    }
+  }
+
   sail = row.required("sail")
   @index_by_sail.get(unicode.name_key(sail)) else fail row.problem("{sail} isn't in the entries")
 }
