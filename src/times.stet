@@ -12,8 +12,78 @@ pub fn read_times(text: Str, fleet: Fleet) -> List<Race> {
     fail BadLine { line: 1, message: "no times follow the heading" }
   }
 
+  races_from(rows, fleet)
+}
+
+// The race's number and the boat's position that a line is about, or none if it doesn't name them.
+pub spec fn subject(row: Row, fleet: Fleet) -> (Int, Int)? {
+  if race_number(row) returns number and fleet.find(row) returns boat {
+    (number, boat)
+  } else {
+    none
+  }
+}
+
+pub spec fn has_no_repeats(rows: [Row], fleet: Fleet) -> Bool {
+  rows.all_distinct(row => subject(row, fleet))
+}
+
+spec fn is_recorded(row: Row, fleet: Fleet, number: Int, results: [Result]) -> Bool {
+  subject(row, fleet) is some((named, boat))
+    and named == number
+    and read_result(row) returns sailed
+    and results.get(boat) == sailed
+}
+
+// Some line names the race, and a boat that no line names in it did not come.
+spec fn has_nothing_else(rows: [Row], fleet: Fleet, number: Int, results: [Result]) -> Bool {
+  results.size == fleet.boats.size
+    and (any row in rows { subject(row, fleet) is some((named, _)) and named == number })
+    and every boat, sailed in results {
+      sailed == :penalized(:dnc, none) or any row in rows { subject(row, fleet) == (number, boat) }
+    }
+}
+
+fn races_from(rows: [Row], fleet: Fleet) -> List<Race> {
+  // The lines are refused only if one can't be read, or two are about the same boat and race.
+  claim succeeds
+    == (has_no_repeats(rows, fleet) and every row in rows {
+      subject(row, fleet) is not none and read_result(row) succeeds
+    })
+
+  // No line is lost, and no result is made up.
+  claim if succeeds {
+    every row in rows {
+      any race in result { is_recorded(row, fleet, race.number, race.results) }
+    }
+  }
+
+  claim if succeeds {
+    every race in result { has_nothing_else(rows, fleet, race.number, race.results) }
+  }
+
+  claim if succeeds {
+    every i in 1..result.size { result[i - 1].number < result[i].number }
+  }
+
   var results_by_race = Map<Int, List<Result>>(), lines = Map<(Int, Size), Int>()
-  for row in rows {
+  for at, row in rows {
+    invariant has_no_repeats(rows[..at], fleet)
+    invariant every done in rows[..at] {
+      subject(done, fleet) is some((number, boat))
+        and lines.has((number, boat))
+        and results_by_race.get(number) is some(results)
+        and is_recorded(done, fleet, number, results)
+    }
+
+    invariant every key, _ in lines {
+      any done in rows[..at] { subject(done, fleet) == (key.0, key.1) }
+    }
+
+    invariant every number, results in results_by_race {
+      has_nothing_else(rows[..at], fleet, number, results)
+    }
+
     number = race_number(row)
     boat = fleet.find(row)
     if lines.get((number, boat)) is some(earlier) {
@@ -41,6 +111,14 @@ pub fn race_number(row: Row) -> Int {
 
 // A line gives an elapsed time, or a start and a finish. If it gives both, they have to agree.
 fn read_result(row: Row) -> Result {
+  // The result comes from the elapsed time or the finish, and agrees with both if both are given.
+  claim if succeeds {
+    row.optional("elapsed") is not none or row.optional("finish") is not none
+  }
+
+  claim if succeeds and row.optional("elapsed") is some(cell) { says(cell, 0, result) }
+  claim if succeeds and row.optional("finish") is some(cell) { says(cell, start_of(row), result) }
+
   sailed = match (
     result_in(row, "elapsed", from_start: false),
     result_in(row, "finish", from_start: true),
@@ -58,6 +136,19 @@ fn read_result(row: Row) -> Result {
   }
 
   sailed
+}
+
+spec fn start_of(row: Row) -> Int? { parse_time(try row.optional("start")) }
+
+// The cell has the result's code, or else the time at which its elapsed time ends.
+spec fn says(cell: Str, start: Int?, sailed: Result) -> Bool {
+  match sailed {
+    :finished(elapsed, added) =>
+      added == 0 and start is some(from) and parse_time(cell) == from + elapsed
+    :penalized(code, points) =>
+      points is none and code.is_from_race_officer and parse_code(cell) == code
+    :redress(_) => false
+  }
 }
 
 // Returns none if the cell is blank.
