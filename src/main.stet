@@ -69,6 +69,11 @@ fn parse_file<T: Owned>(file: cli.File, parse: fn(Str) -> T fails BadLine) -> T 
 }
 
 fn read_series(options: Options) -> Series {
+  // A file that's refused stops the command, and the rulings are never passed over.
+  claim if succeeds { read_entries returned _ and read_times returned _ }
+  claim if succeeds and options.rulings is not none { apply_rulings returned _ }
+  claim if succeeds { result.boats.all_distinct(boat => boat.sail) }
+
   fleet = parse_file(options.entries, text => read_entries(text))
   var races = parse_file(options.times, text => read_times(text, fleet))
   if options.rulings is some(file) {
@@ -79,6 +84,18 @@ fn read_series(options: Options) -> Series {
 }
 
 fn run(options: Options) {
+  // What's scored is what was read, and the table is made from those standings.
+  claim before standings(scored, used) {
+    (last read_series returned series and series == scored)
+      and (last read_scoring returned scoring and scoring == used)
+  }
+
+  claim before standings_table(shown, _, _) { last standings returned rows and rows == shown }
+
+  // Nothing goes to standard output until the whole series has been read and scored.
+  claim before io.with_stdout(_) { standings_table returned _ }
+  claim never uses Stdout except [io.with_stdout]
+
   scoring = read_scoring(options)
   series = read_series(options)
   rows = standings(series, scoring) catch e {
