@@ -1,5 +1,5 @@
 import ./entries { read_entries }
-import ./series { Scoring, Series }
+import ./series { Result, Scoring, Series }
 import ./standings { standings }
 import ./times { read_times }
 
@@ -22,6 +22,33 @@ test "a tie that the last race settles says so" {
 test "a tie that nothing settles says so" {
   expect footnotes(two_boats("1,B,1:00:00\n1,A,1:00:00\n"))
     == "\nA and B share rank 1, since neither tie break separates them.\n"
+}
+
+// Returns the footnotes for boats C, B and A, of which each retires from each race for these
+// points.
+fn three_boat_notes(points: [[Int; 3]; 3]) -> List<Text> {
+  boats = ["C", "B", "A"].map(sail => Boat { sail, name: "", handicap: 1 })
+  races = List.filled_by(3, race => Race {
+    number: race + 1,
+    results: points.map(own => Result.penalized(:ret, Points.units(10 * own[race]))),
+  })
+
+  footnotes(standings(Series { boats, races }, Scoring {})).trim().lines().map(line => copy line)
+}
+
+test "in a tie of three, each boat is set against the one below it" {
+  expect three_boat_notes([[3, 2, 1], [1, 2, 3], [2, 2, 2]]) == [
+    "C beats B, also on 6, by all scores from the last race backward: 1, 2, 3 against 3, 2, 1.",
+    "B beats A, also on 6, by counted scores from best to worst: 1, 2, 3 against 2, 2, 2.",
+  ]
+  expect three_boat_notes([[2, 2, 2], [1, 1, 4], [2, 2, 2]]) == [
+    "B beats A, also on 6, by counted scores from best to worst: 1, 1, 4 against 2, 2, 2.",
+    "A and C share rank 2, since neither tie break separates them.",
+  ]
+  expect three_boat_notes([[2, 2, 2], [2, 2, 2], [2, 2, 2]]) == [
+    "A and B share rank 1, since neither tie break separates them.",
+    "B and C share rank 1, since neither tie break separates them.",
+  ]
 }
 
 test "a sail number or a name can't send codes to the terminal" {

@@ -39,20 +39,30 @@ fn corrected(day: Day, rating: Rating) -> Int? {
   exact / 100 + if exact % 100 >= 50 { 1 } else { 0 }
 }
 
-data Cell { tenths: Int, code: Str, is_dropped: Bool = false }
+// `reason` is what --explain gives for the score.
+data Cell { tenths: Int, code: Str, reason: Text, is_dropped: Bool = false }
+
+fn penalty(tenths: Int, code: Str, meaning: Str) -> Cell {
+  Cell { tenths, code, reason: "{code.trim()}, {meaning}" }
+}
+
+fn clock(seconds: Int) -> Text {
+  "{seconds / 3600}:{(seconds % 3600 / 60).zero_pad(2)}:{(seconds % 60).zero_pad(2)}"
+}
 
 // DNF is given 4.5 on the command line, and the other penalties are worth 5.
 fn race_cell(days: Days, ratings: Ratings, boat: Int) -> Cell {
   match days[boat].effective_ruling() {
-    :rdg => return Cell { tenths: 0, code: " RDG" }
-    :dsq => return Cell { tenths: 50, code: " DSQ" }
-    :dsq_for_seven => return Cell { tenths: 70, code: " DSQ" }
-    :dne => return Cell { tenths: 50, code: " DNE" }
+    :rdg => return penalty(0, " RDG", "the average of the races without redress")
+    :dsq => return penalty(50, " DSQ", "disqualified")
+    :dsq_for_seven => return penalty(70, " DSQ", "disqualified")
+    :dne => return penalty(50, " DNE", "disqualified, and not excludable")
     :nothing | :scp => {}
   }
 
-  if days[boat].sailed is :absent { return Cell { tenths: 50, code: " DNC" } }
-  own = corrected(days[boat], ratings[boat]) else return Cell { tenths: 45, code: " DNF" }
+  if days[boat].sailed is :absent { return penalty(50, " DNC", "did not come") }
+  :timed(elapsed) = days[boat].sailed else return penalty(45, " DNF", "did not finish")
+  own = corrected(days[boat], ratings[boat]) else panic("a boat with a time has a corrected one")
 
   var order = List<Int>(), shared = List<Int>()
   for other in 0..fleet_size {
@@ -60,14 +70,21 @@ fn race_cell(days: Days, ratings: Ratings, boat: Int) -> Cell {
   }
 
   for i, time in order.sorted() {
-    if time == own { shared.push(10 * (i + 1)) }
+    if time == own { shared.push(i + 1) }
   }
 
-  tenths = shared.sum() / shared.size
+  tenths = 10 * shared.sum() / shared.size
+  reason = "{elapsed.text} x {ratings[boat].text} = {clock(own)}, "
+    + if shared.size == 1 {
+      "place {shared[0]}"
+    } else {
+      "shares places {shared[0]} to {shared[shared.size - 1]}"
+    }
+
   if days[boat].ruling is :scp {
-    Cell { tenths: tenths + 15, code: " SCP" }
+    Cell { tenths: tenths + 15, code: " SCP", reason: "{reason}, plus 1.5 for SCP" }
   } else {
-    Cell { tenths, code: "" }
+    Cell { tenths, code: "", reason }
   }
 }
 
@@ -110,28 +127,105 @@ fn decimal(tenths: Int) -> Text {
   if tenths % 10 == 0 { "{tenths / 10}" } else { "{tenths / 10}.{tenths % 10}" }
 }
 
-// Returns the table's lines with single spaces, or none if the series can't be scored.
-fn expected_lines(races: [Days], ratings: Ratings, discards: Int) -> List<Text>? {
+// The race numbers have gaps, and pass from one digit to two.
+fn race_number(index: Int) -> Int { 3 * index + 5 }
+
+data Line { rank: Int, mark: Str, sail: Str, cells: List<Cell> }
+
+// Returns the table's lines from the top, or none if the series can't be scored.
+fn ranked_lines(races: [Days], ratings: Ratings, discards: Int) -> List<Line>? {
   if discards >= races.size { return none }
   var fleet = List<List<Cell>>()
   for boat in 0..fleet_size { fleet.push(try series_cells(races, ratings, boat, discards)) }
 
-  var lines = List<Text>()
+  var lines = List<Line>()
   for boat, cells in fleet {
     rank = 1 + fleet.count(other => compare(other, cells) < 0)
     mark = if fleet.count(other => compare(other, cells) == 0) > 1 { "=" } else { "" }
-    scores = cells.map(cell => {
-      text = "{decimal(cell.tenths)}{cell.code}"
-      if cell.is_dropped { "({text})" } else { text }
-    })
-
-    gross = decimal(cells.sum(cell => cell.tenths))
-    lines.push(
-      "{rank}{mark} {sails[boat]} {scores.join(" ")} {gross} {decimal(counted(cells).sum())}"
-    )
+    lines.push(Line { rank, mark, sail: sails[boat], cells })
   }
 
-  lines.sorted()
+  lines.sorted_by(line => line.rank)
+}
+
+// The printed text
+
+fn table_line(line: Line) -> Text {
+  scores = line.cells.map(cell => {
+    text = "{decimal(cell.tenths)}{cell.code}"
+    if cell.is_dropped { "({text})" } else { text }
+  })
+
+  gross = decimal(line.cells.sum(cell => cell.tenths))
+  "{line.rank}{line.mark} {line.sail} {scores.join(" ")} {gross} {decimal(counted(line.cells).sum())}"
+}
+
+fn redress_note(line: Line) -> Text? {
+  given = try line.cells.first_where(cell => cell.code == " RDG")
+  others = line.cells.filter(cell => cell.code != " RDG").map(cell => cell.tenths)
+  "{line.sail}'s redress is the average of {others.size} other race{plural(others.size)}, "
+    + "before discards: {decimal(others.sum())} / {others.size} gives {decimal(given.tenths)}."
+}
+
+fn tie_note(upper: Line, lower: Line) -> Text? {
+  (ours, theirs) = (counted(upper.cells), counted(lower.cells))
+  if ours.sum() != theirs.sum() { return none }
+  if upper.rank == lower.rank {
+    return "{upper.sail} and {lower.sail} share rank {upper.rank}, since neither tie break separates them."
+  }
+
+  opening = "{upper.sail} beats {lower.sail}, also on {decimal(ours.sum())}, by"
+  if ours != theirs {
+    return "{opening} counted scores from best to worst: {listed(ours)} against {listed(theirs)}."
+  }
+
+  "{opening} all scores from the last race backward: "
+    + "{listed(backward(upper.cells))} against {listed(backward(lower.cells))}."
+}
+
+fn backward(cells: [Cell]) -> List<Int> { cells.map(cell => cell.tenths).reversed() }
+fn listed(scores: [Int]) -> Text { scores.map(tenths => decimal(tenths)).join(", ") }
+
+fn plural(count: Int) -> Str {
+  if count == 1 { "" } else { "s" }
+}
+
+fn working(line: Line) -> List<Text> {
+  var text: List<Text> = ["", "{line.sail}, rank {line.rank}{line.mark}"]
+  for i, cell in line.cells {
+    treatment = if cell.code == " DNE" {
+      "must count"
+    } else if cell.is_dropped {
+      "discarded"
+    } else {
+      "counts"
+    }
+
+    text.push("R{race_number(i)} {decimal(cell.tenths)} {treatment} {cell.reason}")
+  }
+
+  terms = line.cells.filter(cell => not cell.is_dropped).map(cell => decimal(cell.tenths))
+  text.push("Total: {terms.join(" + ")} = {decimal(counted(line.cells).sum())}")
+  text
+}
+
+// Returns all that the command prints with --explain, with single spaces.
+fn expected_output(lines: [Line], races: Int, discards: Int) -> List<Text> {
+  legend = if discards == 0 { "" } else { " (in parentheses)" }
+  var output: List<Text> = [
+    "{fleet_size} boats, {races} race{plural(races)}, {discards} discard{plural(discards)}{legend}",
+    "",
+    "Rank Sail Name {List.filled_by(races, i => "R{race_number(i)}").join(" ")} Gross Total",
+  ]
+  output.append(lines.map(line => table_line(line)))
+
+  var notes = lines.filter_map(line => redress_note(line))
+  for i in 1..lines.size {
+    if tie_note(lines[i - 1], lines[i]) is some(note) { notes.push(note) }
+  }
+
+  if not notes.is_empty() { output.push("") }
+  output + notes + lines.flat_map(line => working(line))
 }
 
 // The files
@@ -145,8 +239,7 @@ fn write_series(races: [Days], ratings: Ratings, seed: u64) {
   var times = List<Text>(), rulings = List<Text>()
   for i, days in races {
     for boat, day in days {
-      // The race numbers have gaps, and pass from one digit to two.
-      key = "{3 * i + 5},{sails[boat]}"
+      key = "{race_number(i)},{sails[boat]}"
       match day.sailed {
         :timed(time) => times.push("{key},{time.text}")
         :did_not_finish => times.push("{key},DNF")
@@ -174,9 +267,10 @@ fn check_series(races: [Days], ratings: Ratings, discards: Int, seed: u64) {
   scenarios.run(command.main, autostart: false, () => {
     write_series(races, ratings, seed)
     result = run_command(arguments)
-    if expected_lines(races, ratings, discards) is some(expected) {
-      table_lines = result.stdout.lines()[3..3 + fleet_size]
-      expect table_lines.map(line => line.words().list().join(" ")) == expected
+    if ranked_lines(races, ratings, discards) is some(lines) {
+      expect result.exit_code == 0 and result.stderr == ""
+      expect result.stdout.lines().map(line => line.words().list().join(" "))
+        == expected_output(lines, races.size, discards)
     } else {
       expect result.exit_code == 1 and result.stdout == ""
     }
@@ -212,5 +306,25 @@ test "close series match the model, in any order of lines" (
     finish_in(race[2]),
     finish_in(race[3]),
   ])
+  check_series(races, [:scratch; 4], discards, seed)
+}
+
+// A, B and C take each of three times in turn, so they always end on the same total.
+type Turns = List<[Time; 3]> where 1 <= it.size <= 2
+
+test "ties of three boats match the model" (turns: Turns, discards: Discards, seed: u64)
+    with scenarios {
+  var races = List<Days>()
+  for times in turns {
+    for turn in 0..3 {
+      races.push([
+        finish_in(times[turn]),
+        finish_in(times[(turn + 1) % 3]),
+        finish_in(times[(turn + 2) % 3]),
+        finish_in(:slow),
+      ])
+    }
+  }
+
   check_series(races, [:scratch; 4], discards, seed)
 }
