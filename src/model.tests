@@ -1,7 +1,7 @@
 // Compares the whole command with a slow model, which is written from the rules in README.md and
 // calls none of the program's code. The model counts points in tenths.
 import random
-import server/scenarios { run_command, write_file }
+import server/scenarios { run_command, read_file, write_file }
 import ./main as command
 
 // There are few times and handicaps, so that boats often tie.
@@ -235,7 +235,8 @@ fn write_shuffled(path: Str, heading: Str, take lines: List<Text>, edit rng: ran
   write_file(path, "{heading}\n{lines.join("\n")}")
 }
 
-fn write_series(races: [Days], ratings: Ratings, seed: u64) {
+// Returns the lines of the times and of the rulings.
+fn series_lines(races: [Days]) -> (List<Text>, List<Text>) {
   var times = List<Text>(), rulings = List<Text>()
   for i, days in races {
     for boat, day in days {
@@ -255,6 +256,11 @@ fn write_series(races: [Days], ratings: Ratings, seed: u64) {
     }
   }
 
+  (times, rulings)
+}
+
+fn write_series(races: [Days], ratings: Ratings, seed: u64) {
+  (times, rulings) = series_lines(races)
   var rng = random.new(seed)
   entries = List.filled_by(fleet_size, boat => "{sails[boat]},{ratings[boat].text}")
   write_shuffled("entries", "sail,handicap", entries, edit rng)
@@ -327,4 +333,68 @@ test "ties of three boats match the model" (turns: Turns, discards: Discards, se
   }
 
   check_series(races, [:scratch; 4], discards, seed)
+}
+
+// A line that's wrong wherever it stands. Race 99 has no other line, and race 5 is the first.
+table Mistake         | file: Str | text: Str {
+  unknown_sailor      | "times"   | "5,E,0:50:00"
+  unreadable_time     | "times"   | "99,A,50:00"
+  missing_time        | "times"   | "99,A,"
+  missing_cell        | "times"   | "99,A"
+  ruling_in_times     | "times"   | "99,A,DSQ"
+  unknown_boat        | "rulings" | "5,E,DSQ,"
+  unknown_race        | "rulings" | "99,A,DSQ,"
+  missing_race        | "rulings" | ",A,DSQ,"
+  unreadable_handicap | "entries" | "E,fast"
+}
+
+// Adds a line to a file, somewhere below its heading, and returns the number that it gets.
+fn insert_line(file: Str, text: Str, position: Int) -> Int {
+  var lines = file_lines(file)
+  at = 1 + position % lines.size
+  lines.insert(at, text)
+  write_file(file, lines.join("\n"))
+  at + 1
+}
+
+fn file_lines(file: Str) -> List<Text> {
+  text = read_file(file) else panic("the series was written")
+  text.lines().map(line => copy line)
+}
+
+fn expect_refusal(file: Str, line: Int) {
+  result = run_command("entries times rulings")
+  expect result.exit_code == 1 and result.stdout == ""
+  expect result.stderr.starts_with("regatta: {file}: line {line}: ")
+}
+
+type SomeRaces = List<Days> where 1 <= it.size <= 5
+
+test "one wrong line stops any series, and is named" (
+  races: SomeRaces,
+  mistake: Mistake,
+  position: u8,
+  seed: u64,
+) with scenarios {
+  scenarios.run(command.main, autostart: false, () => {
+    write_series(races, [:scratch; 4], seed)
+    expect_refusal(mistake.file, insert_line(mistake.file, mistake.text, position))
+  })
+}
+
+test "a line that's given twice stops any series, at the later one" (
+  races: SomeRaces,
+  repeated: u8,
+  position: u8,
+  seed: u64,
+) with scenarios {
+  file = each("entries", "times", "rulings")
+  scenarios.run(command.main, autostart: false, () => {
+    write_series(races, [:scratch; 4], seed)
+    lines = file_lines(file)[1..]
+    if lines.is_empty() { return }
+    at = Int(repeated) % lines.size
+    added = insert_line(file, lines[at].lower_ascii(), position)
+    expect_refusal(file, max(added, at + 3))
+  })
 }

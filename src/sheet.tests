@@ -43,3 +43,53 @@ test "a note can have several lines, and commas" {
   note = "Rule 10, port tack,\nlost her mast, and retired"
   expect read_rows("a,b,note\n1,2,\"{note}\"\n", [])[0].required("note") == note
 }
+
+// How a cell is typed, and what it holds. A cell with a stray quote has no one meaning.
+table Typed     | text: Str          | holds: Str? {
+  blank         | ""                 | ""
+  padded        | " 7 "              | "7"
+  word          | "DNF"              | "DNF"
+  with_comma    | "\"wet, cold\""    | "wet, cold"
+  with_quote    | "\"a 5\"\" hole\"" | "a 5\" hole"
+  two_lines     | "\"wet\ncold\""    | "wet\ncold"
+  ditto         | "\""               | none
+  opening_quote | "\"wet"            | none
+  closing_quote | "cold\""           | none
+}
+
+// Each line that isn't blank has its own number as its id.
+data TypedLine { is_blank: Bool, before: Typed, after: Typed }
+
+test "every line becomes one row, unless a stray quote has the file refused" (
+  lines: List<TypedLine>,
+  uses_crlf: Bool,
+  has_strays: Bool,
+) {
+  ending = if uses_crlf { "\r\n" } else { "\n" }
+  var text = "before,id,after", expected = List<(Int, Text, Text, Text)>(), is_clean = true
+  for line in lines {
+    text.add(ending)
+    if line.is_blank { continue }
+    cells = [line.before, line.after].map(cell => if has_strays or cell.holds is not none {
+      cell
+    } else {
+      Typed.word
+    })
+
+    number = 1 + text.count("\n")
+    text.add("{cells[0].text},{number},{cells[1].text}")
+    is_clean = is_clean and cells.all(cell => cell.holds is not none)
+    expected.push((number, cells[0].holds else "", "{number}", cells[1].holds else ""))
+  }
+
+  rows = read_rows(text, []) catch _ {
+    expect not is_clean
+    return
+  }
+
+  expect rows.map(
+    row => (row.line, cell_of(row, "before"), cell_of(row, "id"), cell_of(row, "after"))
+  ) == expected
+}
+
+fn cell_of(row: Row, column: Str) -> Text { row.optional(column) else "" }
