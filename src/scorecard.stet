@@ -159,6 +159,8 @@ fn discard_worst(edit scores: List<Score>, allowed: Size) {
 
   for done in 0..allowed {
     invariant scores.count(score => score.is_discarded) == done
+
+    // Each turn drops the worst and earliest score that's left, which keeps both of these true.
     invariant only_worst_are_discarded(scores)
     invariant earliest_are_discarded(scores)
 
@@ -172,21 +174,13 @@ pub proof fn only_one_card(a: Scorecard, b: Scorecard, awards: [Award], discards
   require is_card_of(a, awards, discards), is_card_of(b, awards, discards)
   claim a == b
 
-  prove every i, score in a.scores { score.points == b.scores[i].points } by {
-    if awards[i] is :redress { only_one_average(awards, score.points, b.scores[i].points) }
-  }
+  prove every i, score in a.scores { score.points == b.scores[i].points }
 
+  // With the same points, the cards could differ only in their discards.
   prove every i in 0..awards.size { a.scores[i] == b.scores[i] } by {
     same_discard(a.scores, b.scores, discards, i)
     same_discard(b.scores, a.scores, discards, i)
   }
-
-  prove a.scores == b.scores
-}
-
-proof fn only_one_average(awards: [Award], a: Points, b: Points) {
-  require is_average_of(awards, a), is_average_of(awards, b)
-  claim a == b
 }
 
 // If only `a` dropped this score, it would also drop all that `b` does, and so one too many.

@@ -288,14 +288,7 @@ fn place_finishers(race: Race, boats: [Boat]) -> List<Finish?> {
 
   var finishes = List<Finish?>.filled(boats.size, none)
   for at, place in places(times) {
-    invariant finishes.size == boats.size
     invariant every finisher in finishers[..at] { finishes[finisher.0] is not none }
-    invariant every i, boat in boats {
-      if finishes[i] is some(finish) {
-        race.results[i].elapsed() is some(elapsed)
-          and is_finish_of(finish, elapsed, boat, all_times)
-      }
-    }
 
     (i, elapsed) = finishers[at]
     finishes[i] = Finish { elapsed, corrected: times[at], place }

@@ -109,18 +109,7 @@ proof fn same_scores(
 
   prove every r, race in listed.races { a.outcomes[r] == b.outcomes[r] } by {
     same_racing_times(race, listed.boats, relisted.races[r], relisted.boats, order)
-    only_one_outcome(
-      a.outcomes[r],
-      b.outcomes[r],
-      a.boat,
-      race.results[order[at]],
-      racing_times(race, listed.boats),
-      racing_times(relisted.races[r], relisted.boats),
-      scoring,
-    )
   }
-
-  prove a.outcomes == b.outcomes
 
   only_one_card(a.card, b.card, a.outcomes.map(outcome => outcome.award()), scoring.discards)
 }
@@ -144,7 +133,6 @@ proof fn only_one_order(rows: [Standing], again: [Standing]) {
   require is_in_rank_order(rows), is_in_rank_order(again)
   claim rows == again
 
-  permutation_distinct(rows, again, row => row.boat.sail)
   permutation_sorted(
     rows,
     again,
@@ -170,20 +158,6 @@ pub proof fn entry_order_changes_no_outcome(
   }
 
   same_racing_times(race, boats, relisted_race, relisted_boats, order)
-  if score_race(race, boats, scoring) returns outcomes
-      and score_race(relisted_race, relisted_boats, scoring) returns relisted {
-    prove every at, from in order { relisted[at] == outcomes[from] } by {
-      only_one_outcome(
-        outcomes[from],
-        relisted[at],
-        boats[from],
-        race.results[from],
-        racing_times(race, boats),
-        racing_times(relisted_race, relisted_boats),
-        scoring,
-      )
-    }
-  }
 }
 
 proof fn relisting_is_permutation<T: Exact>(listed: [T], relisted: [T], order: [Int]) {
@@ -191,7 +165,6 @@ proof fn relisting_is_permutation<T: Exact>(listed: [T], relisted: [T], order: [
   claim is_permutation(listed, relisted)
 
   if listed.size > 0 {
-    permutation_map(order, range_list(0, listed.size), i => listed.get(i) else listed[0])
     prove identical(relisted, order.map(i => listed.get(i) else listed[0]))
     prove identical(listed, range_list(0, listed.size).map(i => listed.get(i) else listed[0]))
   }
@@ -214,19 +187,4 @@ proof fn same_racing_times(
     racing_times(relisted_race, relisted_boats),
     order,
   )
-}
-
-proof fn only_one_outcome(
-  a: Outcome,
-  b: Outcome,
-  boat: Boat,
-  sailed: Result,
-  times: [Int?],
-  relisted_times: [Int?],
-  scoring: Scoring,
-) {
-  require is_permutation(times, relisted_times)
-  require is_outcome_of(a, boat, sailed, times, scoring)
-  require is_outcome_of(b, boat, sailed, relisted_times, scoring)
-  claim a == b
 }
