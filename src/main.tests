@@ -68,6 +68,29 @@ test "the scorer gives penalties their values, and the rulings can be left out" 
   })
 }
 
+test "a value for DSQ leaves DNE at its default" with scenarios {
+  with_example(() => {
+    expect run_command("entries times rulings -d 1 -p DSQ=10")
+      == CommandResult { stdout: example_table }
+  })
+}
+
+test "each lenient code gets one warning, for the first race in which it beats a finisher"
+    with scenarios {
+  with_example(() => {
+    // The last finisher is 4th in races 1 and 2, and 3rd in races 3 and 4.
+    write_file(
+      "lenient",
+      "race,sail,ruling,points\n4,IRL 8,DSQ,2.9\n3,IRL 8,DSQ,2.9\n1,IRL 8,OCS,4\n",
+    )
+    expect run_command("entries times lenient -p DNF=1").stderr == """
+      regatta: warning: in race 2, DNF scores better than a boat that finished
+      regatta: warning: in race 3, DSQ scores better than a boat that finished
+
+      """
+  })
+}
+
 test "a penalty that beats a finisher is used, with a warning" with scenarios {
   with_example(() => {
     expect run_command("entries times -p DNF=4").stderr == ""

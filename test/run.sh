@@ -30,6 +30,12 @@ END
 expect_exit 0 "$PROGRAM" entries.csv times.csv
 diff expected out
 
+# Standings that couldn't be written mustn't look like a success.
+if [ -c /dev/full ]; then
+  expect_exit 3 sh -c '"$PROGRAM" entries.csv times.csv > /dev/full'
+  expect_text err 'the output is incomplete'
+fi
+
 printf 'race,sail,ruling,points\n1,C,DSQ,\n' > rulings.csv
 expect_exit 1 "$PROGRAM" entries.csv times.csv rulings.csv
 expect_text err "rulings.csv: line 2: C isn't in the entries"
