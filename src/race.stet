@@ -54,6 +54,12 @@ fn place_among(sorted: [Int], key: Int) -> Place {
 
   ahead = sorted.partition_point(other => other < key)
   ahead_or_level = sorted.partition_point(other => other <= key)
+
+  // Without these steps, it takes a long search to prove `sharing`.
+  prove ahead == sorted.count(other => other < key)
+  prove ahead_or_level == sorted.count(other => other <= key)
+  prove sorted.count(other => other <= key)
+    == sorted.count(other => other < key) + sorted.count(other => other == key)
   Place { position: ahead + 1, sharing: ahead_or_level - ahead }
 }
 

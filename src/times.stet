@@ -101,6 +101,9 @@ fn races_from(rows: [Row], fleet: Fleet) -> List<Race> {
 
   var races = results_by_race.map((number, results) => Race { number, results })
   races.sort_by(race => race.number)
+
+  // Without this step, it takes a long search to show that the numbers rise.
+  prove races.all_distinct(race => race.number)
   races
 }
 
