@@ -63,20 +63,48 @@ A boat can have one ruling in each race.
 
 ## What's proved, and what's tested
 
-Proved, for every input to each stage:
+**Proved of the scoring,** for any series, from the results that were read to the rows of the table:
 
-- A corrected time is the nearest second to the exact product.
-- Among a race's corrected times, a lower one takes fewer points, and equal ones share the points of
-  their places equally.
+- Each boat has one row, which holds its own outcome in each race and the scores made from those.
+- A corrected time is the nearest second to the exact product. A boat's place is 1 plus the number
+  of boats with a lower one, leaving out those whose penalty replaces their place. Equal times share
+  the points of their places equally, and SCP adds its points to that boat alone.
+- A penalty is worth its ruling's points, or else the scorer's value, or else the entries plus 1.
 - Redress is the rounded average of the boat's scores that aren't redress, discarded or not.
 - A boat drops as many scores as it's allowed, or all that are eligible if those are fewer. It never
-  drops a DNE, and never keeps an eligible score that's worse than one it drops.
+  drops a DNE, never keeps an eligible score that's worse than one it drops, and drops the earliest
+  of equal ones.
 - A total is the sum of the scores that aren't dropped.
-- A boat that's better by total, or by the two tie breaks in turn, ranks higher. Only boats that are
-  level on all three share a rank, and given the boats' scores, their order changes no rank.
+- A boat's rank is 1 plus the number that beat it, by total or by the two tie breaks in turn. Only
+  boats that are level on all three share a rank. The rows are in rank order, and nobody is listed
+  below a boat with a higher total.
+- Scoring is refused only if the discards leave no race, or a boat has redress in every race.
+- Listing the boats in another order changes no row, nor the order of the rows, nor whether the
+  series can be scored.
 
-Only tested: reading the files and options, applying rulings and penalty values, passing each boat's
-results from one stage to the next, and all that's printed. So that the order of the files' lines
-changes nothing, from end to end, is tested too. Those tests compare the whole command with a
-separate plain model on generated, shuffled series, damage its files, and score 2,000 boats over 100
-races, which takes under a second. Indexes and the overflow of sums are checked at run time.
+**Proved of the files,** once they've been split into lines and cells, if they're accepted:
+
+- Each entry is one boat, with that line's sail number and handicap, and no two share a sail number.
+- Each line of the times gives its own boat's result in its own race, and agrees with its elapsed
+  time and its finish. A boat with no line is DNC. The races are those named, in order of number.
+- Each ruling is applied to its own boat and race, with any points that it gives, and no other
+  result changes.
+- No two lines of the times, or of the rulings, are about the same boat in the same race.
+
+It's also proved that no standings are printed unless every file that was named has been accepted,
+and the series scored.
+
+**Only tested:**
+
+- Splitting a file into lines and cells, what a cell's text means as a time, a number or a code, and
+  which single lines are refused. Drawn files check that no line is lost, and that one wrong or
+  repeated line stops the command. Damaged files that are accepted are compared with a plain reader.
+- The options, the exit codes, and handing each file's contents on to the scoring.
+- All the printed text. The table, the footnotes and the working are compared, apart from spacing,
+  with a separate plain model on drawn series of four boats. Warnings have only fixed examples.
+- That shuffling the files' lines changes nothing, from end to end. The proof about order starts
+  from the series that was read.
+- Size: 2,000 boats over 100 races take under a second.
+
+**Checked at run time:** indexes, the overflow of sums, and that each race has a result for every
+boat. The proofs are about runs that these checks don't stop.
