@@ -39,6 +39,15 @@ test "stray quotes can't hide the lines between them" {
   expect refusal(text) == "line {line}: a quote here runs on into the next line, and would hide it"
 }
 
+test "nor can dittos in several columns, or a quote that's closed on a line of its own" {
+  text = each(
+    "a,b,wind,course,officer\n1,2,\",\",\"\n3,4,\",\",\"\n",
+    "a,b,note\n1,2,\"wet\n3,4,\ncold\"\n",
+    "a,b,note\n1,2,\"\r3,4,\"\n",
+  )
+  expect refusal(text) == "line 2: a quote here runs on into the next line, and would hide it"
+}
+
 test "a note can have several lines, and commas" {
   note = "Rule 10, port tack,\nlost her mast, and retired"
   expect read_rows("a,b,note\n1,2,\"{note}\"\n", [])[0].required("note") == note
