@@ -102,3 +102,31 @@ test "every line becomes one row, unless a stray quote has the file refused" (
 }
 
 fn cell_of(row: Row, column: Str) -> Text { row.optional(column) else "" }
+
+type Width = Int where 1 <= it <= 5
+
+// A column is often dittoed from top to bottom, so that is drawn by itself.
+test "a sheet of any width keeps every line if it's accepted, wherever its quotes are" (
+  lines: List<[Typed; 5]>,
+  is_dittoed: [Bool; 5],
+  width: Width,
+  id_position: u8,
+) {
+  id_column = Int(id_position) % (width + 1)
+  var heading = List.filled_by(width, column => "note {column}")
+  heading.insert(id_column, "id")
+
+  var text = heading.join(",")
+  for id, line in lines {
+    var cells = List.filled_by(width, i => copy if is_dittoed[i] { "\"" } else { line[i].text })
+    cells.insert(id_column, "{id}")
+    text.add("\n{cells.join(",")}")
+  }
+
+  rows = read_rows(text, ["id"]) catch _ {
+    expect any i in 0..width { is_dittoed[i] or lines.any(line => line[i].holds is none) }
+    return
+  }
+
+  expect rows.map(row => cell_of(row, "id")) == List.filled_by(lines.size, id => "{id}")
+}
