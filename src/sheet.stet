@@ -39,18 +39,26 @@ fn parse_rows(text: Str, required: [Str]) -> List<Row> {
   rows
 }
 
-// To CSV, two stray quotes in a column, such as ditto marks, make one cell of all that's between
-// them, and the lines in it would be lost. Such a cell holds the end of one row and the start of
-// another, which tells it from a note that just has several lines.
+const line_breaks = ascii_set("\r\n")
+
+// To CSV, two stray quotes, such as ditto marks, make one cell of all that's between them, and the
+// lines in it would be lost. Two of its lines then have a whole row's commas, counting those before
+// and after the cell, which tells it from a note that just has several lines.
 fn check_quotes(cells: [Text], line: Int) {
   for column, cell in cells {
-    (first_line, some(rest)) = cell.cut('\n') else continue
-    last_line = rest.cut_last('\n').1 else rest
-    if first_line.count(",") >= cells.size - 1 - column and last_line.count(",") >= column {
+    if cell.find_in(line_breaks) is none { continue }
+    var commas = cell.split_in(line_breaks).map(part => part.count(","))
+    commas[0] += commas_with(cells[..column])
+    commas[commas.size - 1] += commas_with(cells[column + 1..])
+    if commas.count(count => count >= cells.size - 1) > 1 {
       fail BadLine { line, message: "a quote here runs on into the next line, and would hide it" }
     }
   }
 }
+
+// Counts the commas inside the cells, and one beside each. Two dittos in a row read as the cell
+// ",".
+fn commas_with(cells: [Text]) -> Int { cells.sum(cell => cell.count(",") + 1) }
 
 // Returns none if the cell is blank, or the file has no such column.
 pub fn Row.optional(self, column: Str) -> Str? { try @cells.get(column) }
