@@ -111,6 +111,16 @@ test "a mistake in a file is named, and no standings are printed" with scenarios
   })
 }
 
+test "a short line that's hidden by dittos gets a warning" with scenarios {
+  with_example(() => {
+    write_file("short", "race,sail,ruling,points,note\n1,IRL 8,DSQ,,\"\n1,GBR 12,DNE,\"\n")
+    result = run_command("entries times short")
+    expect result.exit_code == 0
+    expect result.stderr
+      == "regatta: warning: short: line 2: a quote here makes one row of 2 lines\n"
+  })
+}
+
 test "a series that can't be scored is refused" with scenarios {
   with_example(() => {
     expect run_command("entries times -d 4")
