@@ -398,3 +398,43 @@ test "a line that's given twice stops any series, at the later one" (
     expect_refusal(file, max(added, at + 3))
   })
 }
+
+// Adds a column of notes to a file, and opens a quote there on one line. A later line closes it,
+// after its first few cells. Lines count from 1, as in the messages.
+fn add_runaway_quote(file: Str, opens: Int, closes: Int, kept_cells: Int) {
+  var lines = file_lines(file)
+  for i, edit line in lines {
+    if i + 1 == closes {
+      line = "{line.split(',').list().first_items(kept_cells).join(",")},\""
+    } else {
+      line.add(if i == 0 { ",note" } else { "," })
+      if i + 1 == opens {
+        line = if i == 0 { line.replace("note", "\"") } else { "{line}\"" }
+      }
+    }
+  }
+
+  write_file(file, lines.join("\n"))
+}
+
+type KeptCells = Int where 1 <= it <= 4
+
+test "lines that a quote swallows are always named, however few cells they have" (
+  races: SomeRaces,
+  first: u8,
+  length: u8,
+  kept_cells: KeptCells,
+  seed: u64,
+) with scenarios {
+  file = each("entries", "times", "rulings")
+  scenarios.run(command.main, autostart: false, () => {
+    write_series(races, [:scratch; 4], seed)
+    size = file_lines(file).size
+    if size < 2 { return }
+    opens = 1 + Int(first) % (size - 1)
+    closes = opens + 1 + Int(length) % min(size - opens, 2)
+    add_runaway_quote(file, opens, closes, kept_cells)
+    expect run_command("entries times rulings").stderr
+      .contains("{file}: line {opens}: a quote here")
+  })
+}
