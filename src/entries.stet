@@ -2,7 +2,7 @@
 import unicode
 import ./race { Factor, Handicap }
 import ./series { Boat }
-import ./sheet { BadLine, Row, read_rows }
+import ./sheet { BadLine, Row }
 
 pub type Fleet { pub readonly boats: List<Boat>, index_by_sail: Map<Text, Size> }
   // A sail number leads to its own boat, and so no two boats have the same one.
@@ -12,19 +12,16 @@ pub type Fleet { pub readonly boats: List<Boat>, index_by_sail: Map<Text, Size> 
   }
   claim @boats.all_distinct(boat => boat.sail)
 
-pub fn read_entries(text: Str) -> Fleet {
-  rows = read_rows(text, ["sail", "handicap"])
-  if rows.is_empty() {
-    fail BadLine { line: 1, message: "no boats follow the heading" }
-  }
+pub const entry_columns: List<Text> = ["sail", "handicap"]
 
-  fleet_from(rows)
-}
-
-fn fleet_from(rows: [Row]) -> Fleet {
+pub fn fleet_from(rows: [Row]) -> Fleet {
   // Each line is a boat, with that line's sail number and handicap.
   claim if succeeds {
     result.boats.size == rows.size and every i, boat in result.boats { is_entry_for(rows[i], boat) }
+  }
+
+  if rows.is_empty() {
+    fail BadLine { line: 1, message: "no boats follow the heading" }
   }
 
   var fleet = Fleet { boats: [], index_by_sail: Map() }

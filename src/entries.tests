@@ -1,3 +1,5 @@
+import ./helpers { read_entries }
+
 test "an entry has a sail number, a handicap and perhaps a name" {
   expect read_entries("sail,name,helm,handicap\nGBR 7,Tern,Ann,0.953\n12,,Bo,1\n").boats == [
     Boat { sail: "GBR 7", name: "Tern", handicap: 0.953 },

@@ -1,7 +1,6 @@
-import ./entries { read_entries }
+import ./helpers { read_entries, read_times }
 import ./series { Result, Scoring, Series }
 import ./standings { standings }
-import ./times { read_times }
 
 // The boats are B and A, in that order, and have the same handicap.
 fn two_boats(times: Str) -> List<Standing> {

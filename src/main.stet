@@ -4,15 +4,15 @@
 import cli
 import io
 import system
-import ./entries { read_entries }
+import ./entries { entry_columns, fleet_from }
 import ./points { Points, parse_penalty_points, penalty_format }
 import ./explanation { footnotes, lenient_penalties, working }
 import ./report { standings_table }
-import ./rulings { apply_rulings }
+import ./rulings { apply_rulings, ruling_columns }
 import ./series { Code, Scoring, Series, parse_code }
-import ./sheet { BadLine }
+import ./sheet { BadLine, Row, read_rows }
 import ./standings { standings }
-import ./times { read_times }
+import ./times { races_from, time_columns }
 
 // Prints the standings of a sailing series. The files are CSV, with a heading line.
 data Options {
@@ -63,21 +63,29 @@ fn read_scoring(options: Options) -> Scoring {
 fn bad_command(message: Str) -> Failure { Failure { fault: :bad_command, message } }
 fn bad_input(message: Str) -> Failure { Failure { fault: :bad_input, message } }
 
-fn parse_file<T: Owned>(file: cli.File, parse: fn(Str) -> T fails BadLine) -> T {
+// Names the file in the failure for a line that's refused.
+fn in_file<T: Owned>(file: cli.File, step: fn() -> T fails BadLine) -> T {
+  step() catch e { fail bad_input("{file.text()}: line {e.line}: {e.message}") }
+}
+
+fn read_file(file: cli.File, columns: [Text]) -> List<Row> {
   text = io.read_text(file.path()) catch e { fail bad_command("{e}") }
-  parse(text) catch e { fail bad_input("{file.text()}: line {e.line}: {e.message}") }
+  in_file(file, () => read_rows(text, columns))
 }
 
 fn read_series(options: Options) -> Series {
   // A file that's refused stops the command, and the rulings are never passed over.
-  claim if succeeds { read_entries returned _ and read_times returned _ }
+  claim if succeeds { fleet_from returned _ and races_from returned _ }
   claim if succeeds and options.rulings is not none { apply_rulings returned _ }
   claim if succeeds { result.boats.all_distinct(boat => boat.sail) }
 
-  fleet = parse_file(options.entries, text => read_entries(text))
-  var races = parse_file(options.times, text => read_times(text, fleet))
+  entries = read_file(options.entries, entry_columns)
+  fleet = in_file(options.entries, () => fleet_from(entries))
+  times = read_file(options.times, time_columns)
+  var races = in_file(options.times, () => races_from(times, fleet))
   if options.rulings is some(file) {
-    parse_file(file, text => apply_rulings(text, fleet, edit races))
+    rulings = read_file(file, ruling_columns)
+    in_file(file, () => apply_rulings(rulings, fleet, edit races))
   }
 
   Series { boats: fleet.boats, races }

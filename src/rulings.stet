@@ -2,13 +2,11 @@
 import ./entries { Fleet }
 import ./points { Points, parse_penalty_points, penalty_format }
 import ./series { Code, Race, Result, parse_code }
-import ./sheet { Row, read_rows }
+import ./sheet { Row }
 import ./times { has_no_repeats, race_number, subject }
 
-pub fn apply_rulings(text: Str, fleet: Fleet, edit races: List<Race>) {
-  // The points column is required, so that a misspelled heading can't lose its values.
-  apply_rows(read_rows(text, ["race", "sail", "ruling", "points"]), fleet, edit races)
-}
+// The points column is required, so that a misspelled heading can't lose its values.
+pub const ruling_columns: List<Text> = ["race", "sail", "ruling", "points"]
 
 // Where a line's result is: the race's position and the boat's. It's none if there's no such
 // result.
@@ -43,7 +41,7 @@ spec fn are_applied(rows: [Row], fleet: Fleet, before: [Race], after: [Race]) ->
 }
 
 // A boat can have only one ruling in a race, or else their order would decide which one stands.
-fn apply_rows(rows: [Row], fleet: Fleet, edit races: List<Race>) {
+pub fn apply_rulings(rows: [Row], fleet: Fleet, edit races: List<Race>) {
   // The lines are refused only if one can't be applied, or two are about the same boat and race.
   claim succeeds
     == (has_no_repeats(rows, fleet)

@@ -1,12 +1,11 @@
-import ./entries { read_entries }
-import ./sheet { BadLine }
-import ./times { read_times }
+import ./helpers { read_entries, read_times }
+import ./sheet { BadLine, read_rows }
 
 // Returns race 1's results. Before the rulings, A finished in a minute and B didn't finish.
 fn results_after(lines: Str) -> List<Result> {
   fleet = read_entries("sail,handicap\nA,1\nB,1\n")
   var races = read_times("race,sail,elapsed\n1,A,0:01:00\n1,B,DNF\n", fleet)
-  apply_rulings("race,sail,ruling,points\n{lines}", fleet, edit races)
+  apply_rulings(read_rows("race,sail,ruling,points\n{lines}", ruling_columns), fleet, edit races)
   races[0].results
 }
 

@@ -8,13 +8,13 @@ pub data BadLine { line: Int, message: Text }
 pub type Row { pub readonly line: Int, cells: Map<Text, Text> }
 
 // Returns the rows that aren't blank. Other columns than the `required` ones are kept too.
-pub fn read_rows(text: Str, required: [Str]) -> List<Row> {
+pub fn read_rows(text: Str, required: [Text]) -> List<Row> {
   parse_rows(text, required) catch csv.ParseError(e) {
     fail BadLine { line: e.line, message: "{e.kind.message()}" }
   }
 }
 
-fn parse_rows(text: Str, required: [Str]) -> List<Row> {
+fn parse_rows(text: Str, required: [Text]) -> List<Row> {
   var reader = csv.named_reader(text, ',')
   check_quotes(reader.names, reader.line)
   reader.rename_columns(name => unicode.name_key(name))

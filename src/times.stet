@@ -3,17 +3,9 @@ import ./clock { parse_time }
 import ./entries { Fleet }
 import ./race { Elapsed }
 import ./series { Race, Result, parse_code }
-import ./sheet { BadLine, Row, read_rows }
+import ./sheet { BadLine, Row }
 
-// Returns the races in the order of their numbers. A boat with no line in a race did not come.
-pub fn read_times(text: Str, fleet: Fleet) -> List<Race> {
-  rows = read_rows(text, ["race", "sail"])
-  if rows.is_empty() {
-    fail BadLine { line: 1, message: "no times follow the heading" }
-  }
-
-  races_from(rows, fleet)
-}
+pub const time_columns: List<Text> = ["race", "sail"]
 
 // The race's number and the boat's position that a line is about, or none if it doesn't name them.
 pub spec fn subject(row: Row, fleet: Fleet) -> (Int, Int)? {
@@ -44,10 +36,12 @@ spec fn has_nothing_else(rows: [Row], fleet: Fleet, number: Int, results: [Resul
     }
 }
 
-fn races_from(rows: [Row], fleet: Fleet) -> List<Race> {
-  // The lines are refused only if one can't be read, or two are about the same boat and race.
+// Returns the races in the order of their numbers. A boat with no line in a race did not come.
+pub fn races_from(rows: [Row], fleet: Fleet) -> List<Race> {
+  // The lines are refused only if there are none, one can't be read, or two are about the same boat
+  // and race.
   claim succeeds
-    == (has_no_repeats(rows, fleet) and every row in rows {
+    == (rows.size > 0 and has_no_repeats(rows, fleet) and every row in rows {
       subject(row, fleet) is not none and read_result(row) succeeds
     })
 
@@ -64,6 +58,10 @@ fn races_from(rows: [Row], fleet: Fleet) -> List<Race> {
 
   claim if succeeds {
     every i in 1..result.size { result[i - 1].number < result[i].number }
+  }
+
+  if rows.is_empty() {
+    fail BadLine { line: 1, message: "no times follow the heading" }
   }
 
   var results_by_race = Map<Int, List<Result>>(), lines = Map<(Int, Size), Int>()

@@ -1,4 +1,4 @@
-import ./entries { read_entries }
+import ./helpers { read_entries, read_times }
 
 fn races(text: Str) -> List<Race> { read_times(text, read_entries("sail,handicap\nA,1\nB,1\n")) }
 

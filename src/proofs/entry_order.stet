@@ -19,7 +19,7 @@ pub spec fn is_same_series(listed: Series, relisted: Series, order: [Int]) -> Bo
     }
 }
 
-// The standings are the same, row for row. `read_entries` refuses a repeated sail number.
+// The standings are the same, row for row. `fleet_from` refuses a repeated sail number.
 pub proof fn entry_order_changes_no_row(
   listed: Series,
   relisted: Series,

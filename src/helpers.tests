@@ -1,0 +1,11 @@
+// Reads a file's text as the command does, for the tests of other modules.
+import ./entries { Fleet, entry_columns, fleet_from }
+import ./series { Race }
+import ./sheet { read_rows }
+import ./times { races_from, time_columns }
+
+pub fn read_entries(text: Str) -> Fleet { fleet_from(read_rows(text, entry_columns)) }
+
+pub fn read_times(text: Str, fleet: Fleet) -> List<Race> {
+  races_from(read_rows(text, time_columns), fleet)
+}
