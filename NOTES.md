@@ -36,7 +36,8 @@
 - A start that's filled in has to be a time, or the same code as the line's result, even if the
   result doesn't need it.
 - A quoted cell may have several lines, but is refused if two of them have a whole row's commas,
-  counting those before and after the cell. Ditto marks (") would otherwise hide a line.
+  counting those before and after the cell. Ditto marks (") would otherwise hide a line. Any other
+  row of several lines gets a warning, since a line that's short of cells looks like a note.
 - Redress replaces the boat's score even if its own finish was better, and can be discarded.
 - SCP is refused for a boat with no time. Its score isn't capped at a DNF's.
 - A value for one code sets no other: `--penalty DSQ=10` leaves DNE at its default.

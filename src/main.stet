@@ -10,7 +10,7 @@ import ./explanation { footnotes, lenient_penalties, working }
 import ./report { standings_table }
 import ./rulings { apply_rulings, ruling_columns }
 import ./series { Code, Scoring, Series, parse_code }
-import ./sheet { BadLine, Row, read_rows }
+import ./sheet { BadLine, Row, read_sheet }
 import ./standings { standings }
 import ./times { races_from, time_columns }
 
@@ -63,14 +63,22 @@ fn read_scoring(options: Options) -> Scoring {
 fn bad_command(message: Str) -> Failure { Failure { fault: :bad_command, message } }
 fn bad_input(message: Str) -> Failure { Failure { fault: :bad_input, message } }
 
+fn warn(message: Str) { io.print_error("regatta: warning: {message}") }
+
+fn locate(file: cli.File, problem: BadLine) -> Text {
+  "{file.text()}: line {problem.line}: {problem.message}"
+}
+
 // Names the file in the failure for a line that's refused.
 fn in_file<T: Owned>(file: cli.File, step: fn() -> T fails BadLine) -> T {
-  step() catch e { fail bad_input("{file.text()}: line {e.line}: {e.message}") }
+  step() catch e { fail bad_input(locate(file, e)) }
 }
 
 fn read_file(file: cli.File, columns: [Text]) -> List<Row> {
   text = io.read_text(file.path()) catch e { fail bad_command("{e}") }
-  in_file(file, () => read_rows(text, columns))
+  sheet = in_file(file, () => read_sheet(text, columns))
+  for warning in sheet.warnings { warn(locate(file, warning)) }
+  sheet.rows
 }
 
 fn read_series(options: Options) -> Series {
@@ -115,9 +123,7 @@ fn run(options: Options) {
     })
   }
 
-  for warning in lenient_penalties(rows, series.races) {
-    io.print_error("regatta: warning: {warning}")
-  }
+  for warning in lenient_penalties(rows, series.races) { warn(warning) }
 
   var output = standings_table(rows, series.races, scoring.discards) + footnotes(rows)
   if options.explain {

@@ -1,5 +1,5 @@
-import ./helpers { read_entries, read_times }
-import ./sheet { BadLine, read_rows }
+import ./helpers { read_entries, read_rows, read_times }
+import ./sheet { BadLine }
 
 // Returns race 1's results. Before the rulings, A finished in a minute and B didn't finish.
 fn results_after(lines: Str) -> List<Result> {

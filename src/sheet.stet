@@ -7,16 +7,20 @@ pub data BadLine { line: Int, message: Text }
 
 pub type Row { pub readonly line: Int, cells: Map<Text, Text> }
 
-// Returns the rows that aren't blank. Other columns than the `required` ones are kept too.
-pub fn read_rows(text: Str, required: [Text]) -> List<Row> {
-  parse_rows(text, required) catch csv.ParseError(e) {
+// The rows that aren't blank, and a warning for each row or heading that covers several lines.
+pub data Sheet { rows: List<Row>, warnings: List<BadLine> }
+
+// Other columns than the `required` ones are kept too.
+pub fn read_sheet(text: Str, required: [Text]) -> Sheet {
+  parse_sheet(text, required) catch csv.ParseError(e) {
     fail BadLine { line: e.line, message: "{e.kind.message()}" }
   }
 }
 
-fn parse_rows(text: Str, required: [Text]) -> List<Row> {
+fn parse_sheet(text: Str, required: [Text]) -> Sheet {
   var reader = csv.named_reader(text, ',')
-  check_quotes(reader.names, reader.line)
+  var warnings = List<BadLine>()
+  check_quotes(reader.names, reader.line, edit warnings)
   reader.rename_columns(name => unicode.name_key(name))
   for column in required {
     if not reader.names.any(name => name == column) {
@@ -26,7 +30,7 @@ fn parse_rows(text: Str, required: [Text]) -> List<Row> {
 
   var rows = List<Row>()
   while reader.next() {
-    check_quotes(reader.row, reader.line)
+    check_quotes(reader.row, reader.line, edit warnings)
     var cells = Map<Text, Text>()
     for i, cell in reader.row {
       trimmed = unicode.trim(cell)
@@ -36,15 +40,17 @@ fn parse_rows(text: Str, required: [Text]) -> List<Row> {
     if not cells.is_empty() { rows.push(Row { line: reader.line, cells }) }
   }
 
-  rows
+  Sheet { rows, warnings }
 }
 
 const line_breaks = ascii_set("\r\n")
 
 // To CSV, two stray quotes, such as ditto marks, make one cell of all that's between them, and the
 // lines in it would be lost. Two of its lines then have a whole row's commas, counting those before
-// and after the cell, which tells it from a note that just has several lines.
-fn check_quotes(cells: [Text], line: Int) {
+// and after the cell, which tells it from a note that just has several lines. A line that's short
+// of cells can't be told from a note, so every other row of several lines gets a warning.
+fn check_quotes(cells: [Text], line: Int, edit warnings: List<BadLine>) {
+  var lines = 1
   for column, cell in cells {
     if cell.find_in(line_breaks) is none { continue }
     var commas = cell.split_in(line_breaks).map(part => part.count(","))
@@ -53,11 +59,16 @@ fn check_quotes(cells: [Text], line: Int) {
     if commas.count(count => count >= cells.size - 1) > 1 {
       fail BadLine { line, message: "a quote here runs on into the next line, and would hide it" }
     }
+
+    lines += commas.size - 1 - cell.count("\r\n")
+  }
+
+  if lines > 1 {
+    warnings.push(BadLine { line, message: "a quote here makes one row of {lines} lines" })
   }
 }
 
-// Counts the commas inside the cells, and one beside each. Two dittos in a row read as the cell
-// ",".
+// Counts one comma beside each cell, and any inside it, as when two dittos read as the cell ",".
 fn commas_with(cells: [Text]) -> Int { cells.sum(cell => cell.count(",") + 1) }
 
 // Returns none if the cell is blank, or the file has no such column.

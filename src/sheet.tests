@@ -1,3 +1,5 @@
+import ./helpers { read_rows }
+
 test "columns are found by heading, in any order and any case" {
   rows = read_rows("\u{feff}Name, SAIL \r\n\"Wind, Rain\", 7 \r\n", ["sail"])
   expect rows[0].required("sail") == "7"
@@ -51,6 +53,12 @@ test "nor can dittos in several columns, or a quote that's closed on a line of i
 test "a note can have several lines, and commas" {
   note = "Rule 10, port tack,\nlost her mast, and retired"
   expect read_rows("a,b,note\n1,2,\"{note}\"\n", [])[0].required("note") == note
+}
+
+test "a row of several lines gets one warning, which counts them" {
+  text = each("a,b\n1,2\n\"x\ny\",\"x\n\ny\"\n", "a,b\r\n1,2\r\n\"x\r\ny\",\"x\r\n\r\ny\"\r\n")
+  expect read_sheet(text, []).warnings
+    == [BadLine { line: 3, message: "a quote here makes one row of 4 lines" }]
 }
 
 // How a cell is typed, and what it holds. A cell with a stray quote has no one meaning.
