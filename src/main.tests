@@ -121,6 +121,16 @@ test "a short line that's hidden by dittos gets a warning" with scenarios {
   })
 }
 
+test "a ruling that's typed beside a time gets a warning" with scenarios {
+  with_example(() => {
+    write_file("marked", "race,sail,elapsed,ruling\n1,GBR 12,1:00:00,\n1,IRL 8,0:50:00,DNE\n")
+    result = run_command("entries marked")
+    expect result.exit_code == 0
+    expect result.stderr
+      == "regatta: warning: marked: line 3: DNE is in a column that's ignored, and isn't applied\n"
+  })
+}
+
 test "a series that can't be scored is refused" with scenarios {
   with_example(() => {
     expect run_command("entries times -d 4")
