@@ -438,3 +438,56 @@ test "lines that a quote swallows are always named, however few cells they have"
       .contains("{file}: line {opens}: a quote here")
   })
 }
+
+// What's typed in a column that the command doesn't read, and the ruling that a person sees in it.
+table Remark  | text: Str        | ruling: Str? {
+  nothing     | ""               | none
+  weather     | "returning wind" | none
+  about_other | "hit by a DSQ"   | none
+  dsq         | "DSQ"            | "DSQ"
+  dne         | " dne "          | "DNE"
+  dnf         | "DNF: no mast"   | "DNF"
+  ocs         | "OCS"            | "OCS"
+  scp         | "SCP 2"          | "SCP"
+  rdg         | "Rdg"            | "RDG"
+}
+
+// The boat's score in the race that a line is about has that code, or else the line itself has.
+fn is_accounted_for(ruling: Str, line: Str, races: [Days]) -> Bool {
+  cells = line.split(',').list()
+  race = List.filled_by(races.size, i => "{race_number(i)}").find(cells[0])
+    else panic("the line's race was drawn")
+  boat = sails.find(cells[1]) else panic("the line's boat was entered")
+  cells[2] == ruling or race_cell(races[race], [:scratch; 4], boat).code.trim() == ruling
+}
+
+test "a ruling in an ignored column is either in the boat's score, or named in a warning" (
+  races: SomeRaces,
+  remarks: List<[Remark; 2]>,
+  has_headings: Bool,
+  seed: u64,
+) with scenarios {
+  file = each("times", "rulings")
+  scenarios.run(command.main, autostart: false, () => {
+    write_series(races, [:scratch; 4], seed)
+    plain = run_command("entries times rulings")
+
+    var lines = file_lines(file), warnings = ""
+    lines[0].add(if has_headings { ",status,note" } else { ",," })
+    for i in 1..lines.size {
+      for remark in remarks.get(i - 1) else [Remark.nothing; 2] {
+        if remark.ruling is some(ruling) and not is_accounted_for(ruling, lines[i], races) {
+          warnings.add("regatta: warning: {file}: line {i + 1}: ")
+          warnings.add("{ruling} is in a column that's ignored, and isn't applied\n")
+        }
+
+        lines[i].add(",{remark.text}")
+      }
+    }
+
+    write_file(file, lines.join("\n"))
+    marked = run_command("entries times rulings")
+    expect marked.stderr == warnings + plain.stderr
+    expect marked.stdout == plain.stdout and marked.exit_code == plain.exit_code
+  })
+}
