@@ -38,6 +38,8 @@
 - A quoted cell may have several lines, but is refused if two of them have a whole row's commas,
   counting those before and after the cell. Ditto marks (") would otherwise hide a line. Any other
   row of several lines gets a warning, since a line that's short of cells looks like a note.
+- A cell in an ignored column of the times or the rulings gets a warning if its first word is a code,
+  SCP or RDG that neither its line nor the boat's score in that race has. It changes no score.
 - Redress replaces the boat's score even if its own finish was better, and can be discarded.
 - SCP is refused for a boat with no time. Its score isn't capped at a DNF's.
 - A value for one code sets no other: `--penalty DSQ=10` leaves DNE at its default.

@@ -12,7 +12,8 @@ import ./rulings { apply_rulings, ruling_columns }
 import ./series { Code, Scoring, Series, parse_code }
 import ./sheet { BadLine, Row, read_sheet }
 import ./standings { standings }
-import ./times { races_from, time_columns }
+import ./times { optional_time_columns, races_from, time_columns }
+import ./unapplied { unapplied_rulings }
 
 // Prints the standings of a sailing series. The files are CSV, with a heading line.
 data Options {
@@ -63,10 +64,14 @@ fn read_scoring(options: Options) -> Scoring {
 fn bad_command(message: Str) -> Failure { Failure { fault: :bad_command, message } }
 fn bad_input(message: Str) -> Failure { Failure { fault: :bad_input, message } }
 
-fn warn(message: Str) { io.print_error("regatta: warning: {message}") }
-
 fn locate(file: cli.File, problem: BadLine) -> Text {
   "{file.text()}: line {problem.line}: {problem.message}"
+}
+
+fn warn(message: Str) { io.print_error("regatta: warning: {message}") }
+
+fn warn_about(file: cli.File, problems: [BadLine]) {
+  for problem in problems { warn(locate(file, problem)) }
 }
 
 // Names the file in the failure for a line that's refused.
@@ -77,7 +82,7 @@ fn in_file<T: Owned>(file: cli.File, step: fn() -> T fails BadLine) -> T {
 fn read_file(file: cli.File, columns: [Text]) -> List<Row> {
   text = io.read_text(file.path()) catch e { fail bad_command("{e}") }
   sheet = in_file(file, () => read_sheet(text, columns))
-  for warning in sheet.warnings { warn(locate(file, warning)) }
+  warn_about(file, sheet.warnings)
   sheet.rows
 }
 
@@ -94,8 +99,11 @@ fn read_series(options: Options) -> Series {
   if options.rulings is some(file) {
     rulings = read_file(file, ruling_columns)
     in_file(file, () => apply_rulings(rulings, fleet, edit races))
+    warn_about(file, unapplied_rulings(rulings, ruling_columns, fleet, races))
   }
 
+  columns = time_columns + optional_time_columns
+  warn_about(options.times, unapplied_rulings(times, columns, fleet, races))
   Series { boats: fleet.boats, races }
 }
 

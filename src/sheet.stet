@@ -34,7 +34,11 @@ fn parse_sheet(text: Str, required: [Text]) -> Sheet {
     var cells = Map<Text, Text>()
     for i, cell in reader.row {
       trimmed = unicode.trim(cell)
-      if not trimmed.is_empty() { cells[reader.names[i]] = trimmed }
+      if trimmed.is_empty() { continue }
+
+      // Several columns may have no heading. Headings are in lower case, so none has such a name.
+      heading = reader.names[i]
+      cells[if heading.is_empty() { "Column {i + 1}" } else { heading }] = trimmed
     }
 
     if not cells.is_empty() { rows.push(Row { line: reader.line, cells }) }
@@ -76,6 +80,10 @@ pub fn Row.optional(self, column: Str) -> Str? { try @cells.get(column) }
 
 pub fn Row.required(self, column: Str) -> Str {
   @optional(column) else fail @problem("the {column} is blank")
+}
+
+pub fn Row.cells_outside(self, columns: [Text]) -> List<Text> {
+  @cells.filter_map((column, cell) => if columns.has(column) { none } else { copy cell })
 }
 
 pub fn Row.problem(self, message: Str) -> BadLine { BadLine { line: @line, message } }

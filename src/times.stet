@@ -6,6 +6,7 @@ import ./series { Race, Result, parse_code }
 import ./sheet { BadLine, Row }
 
 pub const time_columns: List<Text> = ["race", "sail"]
+pub const optional_time_columns: List<Text> = ["elapsed", "start", "finish"]
 
 // The race's number and the boat's position that a line is about, or none if it doesn't name them.
 pub spec fn subject(row: Row, fleet: Fleet) -> (Int, Int)? {
