@@ -92,6 +92,25 @@ fn read_series(options: Options) -> Series {
   claim if succeeds and options.rulings is not none { apply_rulings returned _ }
   claim if succeeds { result.boats.all_distinct(boat => boat.sail) }
 
+  // Each reader gets all the rows of the file that was just read.
+  claim before fleet_from(rows) { last read_file returned split and split == rows }
+  claim before races_from(rows, _) { last read_file returned split and split == rows }
+  claim before apply_rulings(rows, _, _) { last read_file returned split and split == rows }
+
+  // The series is the fleet and the races that they made, with the rulings applied.
+  claim if succeeds { last fleet_from returned made and made.boats == result.boats }
+  claim if succeeds and options.rulings is none {
+    last races_from returned sailed and sailed == result.races
+  }
+
+  claim before apply_rulings(_, _, unruled) {
+    last races_from returned sailed and sailed == unruled
+  }
+
+  claim if succeeds {
+    every apply_rulings(_, _, ruled) returned _ { ruled == result.races }
+  }
+
   entries = read_file(options.entries, entry_columns)
   fleet = in_file(options.entries, () => fleet_from(entries))
   times = read_file(options.times, time_columns)
