@@ -10,6 +10,14 @@
   they do, even a non-excludable disqualification and a race that the boat didn't come to.
 - **Who wins if both tie breaks leave boats level?** Nothing is left but the order of the input or
   the sail numbers, so they share the rank, and the club decides about the trophy.
+- **Should a line that may have been passed over stop the command?** A row of several lines, or a
+  code in an ignored column, may be a lost ruling or just a note. For now each gets a warning, and
+  the standings are printed. Refusing them would be safer, but would turn away some good files.
+- **Should one penalty's value carry over to related codes?** For now it doesn't. With 5 entries,
+  `-p DSQ=10` leaves the graver DNE at 6, and `-p DNF=10` makes staying ashore the better score.
+- **Should a figure that's valid but unlikely get a warning?** For now it doesn't. Race 11 typed for
+  race 1 adds a race in which every other boat is DNC, and a Portsmouth number such as 1050 is taken
+  as a factor, which favors the faster boats.
 
 ## Rules that must always hold
 
@@ -23,7 +31,8 @@
    the better counted scores, best to worst, and then to all scores from the last race backward.
 5. The order of the lines in the files never changes the standings.
 6. No time or ruling is silently lost. A line that can't be understood, or that contradicts
-   another, stops the command, and no standings are printed.
+   another, stops the command, and no standings are printed. What may be a time or a ruling, but
+   reads as a note, gets a warning as set out below.
 
 ## Other rules
 
@@ -38,11 +47,13 @@
 - A quoted cell may have several lines, but is refused if two of them have a whole row's commas,
   counting those before and after the cell. Ditto marks (") would otherwise hide a line. Any other
   row of several lines gets a warning, since a line that's short of cells looks like a note.
-- A cell in an ignored column of the times or the rulings gets a warning if its first word is a code,
-  SCP or RDG that neither its line nor the boat's score in that race has. It changes no score.
+- A cell in an ignored column of the times or the rulings gets a warning if it starts with a code,
+  SCP or RDG that neither its line nor the boat's score in that race has. It changes no score, and a
+  code that's further into a note gets no warning.
 - Redress replaces the boat's score even if its own finish was better, and can be discarded.
 - SCP is refused for a boat with no time. Its score isn't capped at a DNF's.
 - A value for one code sets no other: `--penalty DSQ=10` leaves DNE at its default.
+- Two columns with the same heading are refused, even if they'd be ignored, unless it's blank.
 - A penalty that scores better than a finisher's place is used, with a warning on standard error.
 - Boats that share a rank are listed by sail number, as text, and the ranks that they cover are
   skipped.

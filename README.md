@@ -26,6 +26,7 @@ Build it with `stet build`, which writes tmp/main, and try it:
 
 It exits with 1 for a mistake in a file, which it names by line, or a series that can't be scored.
 It exits with 2 for a wrong option or a file that can't be read, and with 3 if the output was lost.
+Read any warnings on standard error before you publish: one may name a ruling that wasn't applied.
 
 ## The files
 
@@ -33,7 +34,8 @@ They're CSV in UTF-8, with a heading line. Lines and columns can be in any order
 ignored, and case doesn't matter in headings, sail numbers or codes. example/ has one of each.
 
 **Entries** has `sail`, `handicap` and, if you like, `name`. The handicap is a factor that multiplies
-the elapsed time, such as 0.953. For a Portsmouth number, enter 1000 divided by it.
+the elapsed time, such as 0.953. For a Portsmouth number, enter 1000 divided by it, rounded to at
+most 6 decimals.
 
 **Times** has `race` (a number), `sail`, and either `elapsed` or `start` and `finish`. Times are
 H:MM:SS, and 1:10 the next morning is 25:10:00. In place of an elapsed time or a finish, you can
@@ -91,20 +93,24 @@ A boat can have one ruling in each race.
   result changes.
 - No two lines of the times, or of the rulings, are about the same boat in the same race.
 
-It's also proved that no standings are printed unless every file that was named has been accepted,
-and the series scored.
+It's also proved that the series which is scored is the one that was made from those lines, with the
+rulings applied, and that no standings are printed unless every file that was named has been
+accepted, and the series scored.
 
 **Only tested:**
 
 - Splitting a file into lines and cells, what a cell's text means as a time, a number or a code, and
-  which single lines are refused. Drawn files check that no line is lost, and that one wrong or
-  repeated line stops the command. Damaged files that are accepted are compared with a plain reader.
-- The options, the exit codes, and handing each file's contents on to the scoring.
+  which single lines are refused. Drawn files check that stray quotes lose no line without a refusal
+  or a warning, and that one wrong or repeated line stops the command. Damaged files that are
+  accepted are compared with a plain reader.
+- The options, the exit codes, and which file is read as the entries, the times or the rulings.
 - All the printed text. The table, the footnotes and the working are compared, apart from spacing,
-  with a separate plain model on drawn series of four boats. Warnings have only fixed examples.
+  with a separate plain model on drawn series of four boats. So are the warnings for rulings in
+  ignored columns. Those for lenient penalties have only fixed examples.
 - That shuffling the files' lines changes nothing, from end to end. The proof about order starts
   from the series that was read.
-- Size: 2,000 boats over 100 races take under a second.
+- Size: 2,000 boats over 100 races are scored correctly. No test times that, but by hand it takes
+  under a second. The time grows with the square of the fleet, to 3 seconds for 8,000 boats.
 
 **Checked at run time:** indexes, the overflow of sums, and that each race has a result for every
 boat. The proofs are about runs that these checks don't stop.
