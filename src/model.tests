@@ -17,8 +17,17 @@ table Rating | hundredths: Int | text: Str {
 }
 
 type Sailed = timed(Time) | did_not_finish | absent
-type Ruling = nothing | dsq | dne | dsq_for_seven | scp | rdg
+type Ruling = nothing | dsq | dne | dsq_for_seven | dne_for_eight | scp | rdg
 data Day { sailed: Sailed, ruling: Ruling }
+
+// What the command line gives a penalty. A low value beats some finishers.
+table Value | tenths: Int? {
+  not_given | none
+  low       | 25
+  high      | 100
+}
+
+data Values { dsq: Value = :not_given, dne: Value = :not_given }
 
 const fleet_size = 4
 const sails: [Str; 4] = ["A", "B", "C", "D"]
@@ -34,7 +43,7 @@ fn Day.effective_ruling(self) -> Ruling {
 
 fn corrected(day: Day, rating: Rating) -> Int? {
   :timed(time) = day.sailed else return none
-  if day.ruling is :dsq | :dne | :dsq_for_seven { return none }
+  if day.ruling is :dsq | :dne | :dsq_for_seven | :dne_for_eight { return none }
   exact = time.seconds * rating.hundredths
   exact / 100 + if exact % 100 >= 50 { 1 } else { 0 }
 }
@@ -50,13 +59,15 @@ fn clock(seconds: Int) -> Text {
   "{seconds / 3600}:{(seconds % 3600 / 60).zero_pad(2)}:{(seconds % 60).zero_pad(2)}"
 }
 
-// DNF is given 4.5 on the command line, and the other penalties are worth 5.
-fn race_cell(days: Days, ratings: Ratings, boat: Int) -> Cell {
+// DNF is given 4.5 on the command line, and the entries plus 1 are 5.
+fn race_cell(days: Days, ratings: Ratings, values: Values, boat: Int) -> Cell {
+  dne_tenths = values.dne.tenths else values.dsq.tenths else 50
   match days[boat].effective_ruling() {
     :rdg => return penalty(0, " RDG", "the average of the races without redress")
-    :dsq => return penalty(50, " DSQ", "disqualified")
+    :dsq => return penalty(values.dsq.tenths else 50, " DSQ", "disqualified")
     :dsq_for_seven => return penalty(70, " DSQ", "disqualified")
-    :dne => return penalty(50, " DNE", "disqualified, and not excludable")
+    :dne => return penalty(dne_tenths, " DNE", "disqualified, and not excludable")
+    :dne_for_eight => return penalty(80, " DNE", "disqualified, and not excludable")
     :nothing | :scp => {}
   }
 
@@ -89,8 +100,14 @@ fn race_cell(days: Days, ratings: Ratings, boat: Int) -> Cell {
 }
 
 // Returns none if the boat has redress and no other race.
-fn series_cells(races: [Days], ratings: Ratings, boat: Int, discards: Int) -> List<Cell>? {
-  var cells = races.map(days => race_cell(days, ratings, boat))
+fn series_cells(
+  races: [Days],
+  ratings: Ratings,
+  values: Values,
+  boat: Int,
+  discards: Int,
+) -> List<Cell>? {
+  var cells = races.map(days => race_cell(days, ratings, values, boat))
   others = cells.filter(cell => cell.code != " RDG").map(cell => cell.tenths)
   if others.is_empty() { return none }
   hundredths = others.sum() * 10 / others.size
@@ -133,10 +150,12 @@ fn race_number(index: Int) -> Int { 3 * index + 5 }
 data Line { rank: Int, mark: Str, sail: Str, cells: List<Cell> }
 
 // Returns the table's lines from the top, or none if the series can't be scored.
-fn ranked_lines(races: [Days], ratings: Ratings, discards: Int) -> List<Line>? {
+fn ranked_lines(races: [Days], ratings: Ratings, values: Values, discards: Int) -> List<Line>? {
   if discards >= races.size { return none }
   var fleet = List<List<Cell>>()
-  for boat in 0..fleet_size { fleet.push(try series_cells(races, ratings, boat, discards)) }
+  for boat in 0..fleet_size {
+    fleet.push(try series_cells(races, ratings, values, boat, discards))
+  }
 
   var lines = List<Line>()
   for boat, cells in fleet {
@@ -228,6 +247,25 @@ fn expected_output(lines: [Line], races: Int, discards: Int) -> List<Text> {
   output + notes + lines.flat_map(line => working(line))
 }
 
+fn is_lenient(code: Str, race: [Cell]) -> Bool {
+  places = race
+    .filter(cell => cell.code == "" or cell.code == " SCP")
+    .map(cell => if cell.code == " SCP" { cell.tenths - 15 } else { cell.tenths })
+  race.any(cell => cell.code.trim() == code and places.any(place => cell.tenths < place))
+}
+
+fn expected_warnings(lines: [Line], races: Int) -> Text {
+  by_race = List.filled_by(races, i => lines.map(line => line.cells[i]))
+  var warnings = ""
+  for code in ["DNC", "DNF", "DSQ", "DNE"] {
+    first = by_race.find_where(race => is_lenient(code, race)) else continue
+    warnings.add("regatta: warning: in race {race_number(first)}, ")
+    warnings.add("{code} scores better than a boat that finished\n")
+  }
+
+  warnings
+}
+
 // The files
 
 fn write_shuffled(path: Str, heading: Str, take lines: List<Text>, edit rng: random.Rng) {
@@ -250,6 +288,7 @@ fn series_lines(races: [Days]) -> (List<Text>, List<Text>) {
       match day.effective_ruling() {
         :nothing => {}
         :dsq_for_seven => rulings.push("{key},DSQ,7")
+        :dne_for_eight => rulings.push("{key},DNE,8")
         :scp => rulings.push("{key},SCP,1.5")
         :dsq | :dne | :rdg => rulings.push("{key},{day.ruling.name},")
       }
@@ -268,13 +307,16 @@ fn write_series(races: [Days], ratings: Ratings, seed: u64) {
   write_shuffled("rulings", "race,sail,ruling,points", rulings, edit rng)
 }
 
-fn check_series(races: [Days], ratings: Ratings, discards: Int, seed: u64) {
-  arguments = "entries times rulings -p DNF=4.5 -d {discards} --explain"
+fn check_series(races: [Days], ratings: Ratings, values: Values, discards: Int, seed: u64) {
+  var penalties: List<Text> = ["-p DNF=4.5"]
+  if values.dsq.tenths is some(tenths) { penalties.push("-p DSQ={decimal(tenths)}") }
+  if values.dne.tenths is some(tenths) { penalties.push("-p DNE={decimal(tenths)}") }
+  arguments = "entries times rulings -d {discards} --explain"
   scenarios.run(command.main, autostart: false, () => {
     write_series(races, ratings, seed)
-    result = run_command(arguments)
-    if ranked_lines(races, ratings, discards) is some(lines) {
-      expect result.exit_code == 0 and result.stderr == ""
+    result = run_command("{arguments} {penalties.join(" ")}")
+    if ranked_lines(races, ratings, values, discards) is some(lines) {
+      expect result.exit_code == 0 and result.stderr == expected_warnings(lines, races.size)
       expect result.stdout.lines().map(line => line.words().list().join(" "))
         == expected_output(lines, races.size, discards)
     } else {
@@ -282,20 +324,21 @@ fn check_series(races: [Days], ratings: Ratings, discards: Int, seed: u64) {
     }
 
     write_series(races, ratings, seed +% 1)
-    reordered = run_command(arguments)
+    reordered = run_command("{arguments} {penalties.reversed().join(" ")}")
     expect reordered.stdout == result.stdout and reordered.exit_code == result.exit_code
   })
 }
 
 type Discards = Int where 0 <= it <= 3
 
-test "the standings match the model, in any order of lines" (
+test "the standings match the model, in any order of lines and options" (
   races: List<Days>,
   ratings: Ratings,
+  values: Values,
   discards: Discards,
   seed: u64,
 ) with scenarios {
-  check_series(races, ratings, discards, seed)
+  check_series(races, ratings, values, discards, seed)
 }
 
 fn finish_in(time: Time) -> Day { Day { sailed: :timed(time), ruling: :nothing } }
@@ -312,7 +355,7 @@ test "close series match the model, in any order of lines" (
     finish_in(race[2]),
     finish_in(race[3]),
   ])
-  check_series(races, [:scratch; 4], discards, seed)
+  check_series(races, [:scratch; 4], Values {}, discards, seed)
 }
 
 // A, B and C take each of three times in turn, so they always end on the same total.
@@ -332,7 +375,7 @@ test "ties of three boats match the model" (turns: Turns, discards: Discards, se
     }
   }
 
-  check_series(races, [:scratch; 4], discards, seed)
+  check_series(races, [:scratch; 4], Values {}, discards, seed)
 }
 
 // A line that's wrong wherever it stands. Race 99 has no other line, and race 5 is the first.
@@ -458,7 +501,7 @@ fn is_accounted_for(ruling: Str, line: Str, races: [Days]) -> Bool {
   race = List.filled_by(races.size, i => "{race_number(i)}").find(cells[0])
     else panic("the line's race was drawn")
   boat = sails.find(cells[1]) else panic("the line's boat was entered")
-  cells[2] == ruling or race_cell(races[race], [:scratch; 4], boat).code.trim() == ruling
+  cells[2] == ruling or race_cell(races[race], [:scratch; 4], Values {}, boat).code.trim() == ruling
 }
 
 test "a ruling in an ignored column is either in the boat's score, or named in a warning" (
