@@ -13,8 +13,6 @@
 - **Should a line that may have been passed over stop the command?** A row of several lines, or a
   code in an ignored column, may be a lost ruling or just a note. For now each gets a warning, and
   the standings are printed. Refusing them would be safer, but would turn away some good files.
-- **Should one penalty's value carry over to related codes?** For now it doesn't. With 5 entries,
-  `-p DSQ=10` leaves the graver DNE at 6, and `-p DNF=10` makes staying ashore the better score.
 - **Should a figure that's valid but unlikely get a warning?** For now it doesn't. Race 11 typed for
   race 1 adds a race in which every other boat is DNC, and a Portsmouth number such as 1050 is taken
   as a factor, which favors the faster boats.
@@ -33,6 +31,8 @@
 6. No time or ruling is silently lost. A line that can't be understood, or that contradicts
    another, stops the command, and no standings are printed. What may be a time or a ruling, but
    reads as a note, gets a warning as set out below.
+7. Unless its ruling or a value for DNE says otherwise, a DNE scores just what a plain DSQ would,
+   and it's still never discarded.
 
 ## Other rules
 
@@ -52,7 +52,8 @@
   code that's further into a note gets no warning.
 - Redress replaces the boat's score even if its own finish was better, and can be discarded.
 - SCP is refused for a boat with no time. Its score isn't capped at a DNF's.
-- A value for one code sets no other: `--penalty DSQ=10` leaves DNE at its default.
+- Only a value for DSQ carries over, and only to DNE, whether it's high or low. A value for DNE
+  doesn't set DSQ, one for DNF sets only DNF, and one ruling's own points set no other's.
 - Two columns with the same heading are refused, even if they'd be ignored, unless it's blank.
 - A penalty that scores better than a finisher's place is used, with a warning on standard error.
 - Boats that share a rank are listed by sail number, as text, and the ranks that they cover are

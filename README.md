@@ -21,7 +21,7 @@ Build it with `stet build`, which writes tmp/main, and try it:
 | Option | Meaning |
 |-|-|
 | `-d`, `--discards N` | How many worst scores each boat drops. It's 0 by default, and has to be fewer than the races. |
-| `-p`, `--penalty CODE=POINTS` | A penalty's value, as in `-p DNF=8 -p DSQ=10`. By default each is the number of entries plus 1. |
+| `-p`, `--penalty CODE=POINTS` | A penalty's value, as in `-p DNF=8 -p DSQ=10`. By default each is the number of entries plus 1, but DNE takes the value for DSQ unless it has its own. |
 | `-e`, `--explain` | Adds each boat's working: its times, places, discards and the sum of its total. |
 
 It exits with 1 for a mistake in a file, which it names by line, or a series that can't be scored.
@@ -72,6 +72,8 @@ A boat can have one ruling in each race.
   of boats with a lower one, leaving out those whose penalty replaces their place. Equal times share
   the points of their places equally, and SCP adds its points to that boat alone.
 - A penalty is worth its ruling's points, or else the scorer's value, or else the entries plus 1.
+  A DNE that has neither of the first two scores just what a plain DSQ would, and no other value
+  carries over.
 - Redress is the rounded average of the boat's scores that aren't redress, discarded or not.
 - A boat drops as many scores as it's allowed, or all that are eligible if those are fewer. It never
   drops a DNE, never keeps an eligible score that's worse than one it drops, and drops the earliest
@@ -105,8 +107,8 @@ accepted, and the series scored.
   accepted are compared with a plain reader.
 - The options, the exit codes, and which file is read as the entries, the times or the rulings.
 - All the printed text. The table, the footnotes and the working are compared, apart from spacing,
-  with a separate plain model on drawn series of four boats. So are the warnings for rulings in
-  ignored columns. Those for lenient penalties have only fixed examples.
+  with a separate plain model on drawn series of four boats. So are the warnings for lenient
+  penalties, and for rulings in ignored columns.
 - That shuffling the files' lines changes nothing, from end to end. The proof about order starts
   from the series that was read.
 - Size: 2,000 boats over 100 races are scored correctly. No test times that, but by hand it takes

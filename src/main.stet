@@ -21,7 +21,7 @@ data Options {
   times: cli.File,                // columns race, sail, and either elapsed or start and finish
   rulings: cli.File?,             // columns race, sail, ruling and points
   discards: Size = 0,             // how many worst scores each boat drops
-  penalties: List<(Text, Text)>,  // a penalty's value, as in DNF=12 (default: entries + 1)
+  penalties: List<(Text, Text)>,  // a penalty, as in DNF=12 (default: entries + 1; DSQ's for DNE)
   explain: Bool,                  // show the working for every boat and race
 }
 

@@ -46,7 +46,9 @@ pub data Series { boats: List<Boat>, races: List<Race> }
 
 pub data Scoring { discards: Size = 0, penalties: Map<Code, Points> = Map() }
 
-// A penalty that the scorer gave no value is worth one more than the number of entries.
+// A penalty that the scorer gave no value is worth one more than the number of entries. But a DNE
+// is a disqualification, so with no value of its own it's worth what a DSQ is.
 pub fn Scoring.penalty(self, code: Code, entries: Size) -> Points {
-  @penalties.get(code) else Points.units(10 * (entries + 1))
+  valued_as: Code = if code is :dne and not @penalties.has(:dne) { :dsq } else { code }
+  @penalties.get(valued_as) else Points.units(10 * (entries + 1))
 }
