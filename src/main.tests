@@ -211,6 +211,51 @@ test "a mistake in a file is named, and no standings are printed" with scenarios
   })
 }
 
+// Scores the files that have these lines below their headings.
+fn score_lines(entries: Str, times: Str) -> CommandResult {
+  write_file("entries", "sail,handicap\n{entries}")
+  write_file("times", "race,sail,elapsed\n{times}")
+  run_command("entries times")
+}
+
+test "Portsmouth numbers are refused, with what to enter instead" with scenarios {
+  scenarios.run(main, autostart: false, () => {
+    times = "1,Laser,0:55:00\n1,RS400,0:50:00\n1,Topper,1:02:00\n"
+    expect score_lines("Laser,1100\nRS400,940\nTopper,1365\n", times) == refusal(
+      1,
+      "entries: line 2: the handicap \"1100\" isn't a factor below 10 that multiplies the elapsed "
+        + "time (above 0, with up to 6 decimals). For a Portsmouth number, enter 1000 divided by it",
+    )
+
+    converted = score_lines("Laser,0.909091\nRS400,1.06383\nTopper,0.732601\n", times)
+    expect converted.stdout.lines()[3..].map(line => copy line.words().list()[1])
+      == ["Topper", "Laser", "RS400"]
+  })
+}
+
+test "a handicap of 10 is refused, even if the boat never raced" with scenarios {
+  scenarios.run(main, autostart: false, () => {
+    result = score_lines("A,1\nB,10\n", "1,A,1:00:00\n")
+    expect result.exit_code == 1 and result.stdout == ""
+    expect result.stderr.starts_with("regatta: entries: line 3: the handicap \"10\" isn't ")
+  })
+}
+
+test "a handicap just below 10 is accepted" with scenarios {
+  scenarios.run(main, autostart: false, () => {
+    stdout = """
+      2 boats, 1 race, 0 discards
+
+      Rank  Sail  Name  R1  Gross  Total
+      1     B           1       1      1
+      2     A           2       2      2
+
+      """
+    expect score_lines("A,1\nB,9.999999\n", "1,A,1:00:00\n1,B,0:05:59\n")
+      == CommandResult { stdout }
+  })
+}
+
 test "a short line that's hidden by dittos gets a warning" with scenarios {
   with_example(() => {
     write_file("short", "race,sail,ruling,points,note\n1,IRL 8,DSQ,,\"\n1,GBR 12,DNE,\"\n")
