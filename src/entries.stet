@@ -20,6 +20,13 @@ pub fn fleet_from(rows: [Row]) -> Fleet {
     result.boats.size == rows.size and every i, boat in result.boats { is_entry_for(rows[i], boat) }
   }
 
+  // A handicap of 10 or more, as it's written, is refused, and never converted or clamped.
+  claim if succeeds {
+    every row in rows {
+      row.optional("handicap") is some(cell) and Factor.read(cell) is some(factor) and factor < 10
+    }
+  }
+
   if rows.is_empty() {
     fail BadLine { line: 1, message: "no boats follow the heading" }
   }

@@ -425,6 +425,40 @@ test "one wrong line stops any series, and is named" (
   })
 }
 
+// A handicap has up to 24 digits before its point, which is more than an Int holds.
+type Digit = Int where 0 <= it <= 9
+type Digits = List<Digit> where 1 <= it.size <= 24
+type Millionths = Int where 0 <= it <= 999_999
+
+test "a handicap is accepted below 10, and stops any series from 10 up" (
+  races: SomeRaces,
+  digits: Digits,
+  millionths: Millionths,
+  has_raced: Bool,
+  position: u8,
+  seed: u64,
+) with scenarios {
+  scenarios.run(command.main, autostart: false, () => {
+    for size in 1..=digits.size {
+      whole = digits[..size].map(digit => "{digit}").join("")
+      write_series(races, [:scratch; 4], seed)
+      line = insert_line("entries", "E,{whole}.{millionths.zero_pad(6)}", position)
+      if has_raced {
+        _ = insert_line("times", "{race_number(0)},E,0:50:00", position)
+      }
+
+      if digits[..size - 1].any(digit => digit > 0) {
+        expect_refusal("entries", line)
+        expect run_command("entries times").stderr.contains("Portsmouth")
+      } else if digits[size - 1] == 0 and millionths == 0 {
+        expect_refusal("entries", line)
+      } else {
+        expect run_command("entries times").exit_code == 0
+      }
+    }
+  })
+}
+
 test "a line that's given twice stops any series, at the later one" (
   races: SomeRaces,
   repeated: u8,
