@@ -14,8 +14,7 @@
   code in an ignored column, may be a lost ruling or just a note. For now each gets a warning, and
   the standings are printed. Refusing them would be safer, but would turn away some good files.
 - **Should a figure that's valid but unlikely get a warning?** For now it doesn't. Race 11 typed for
-  race 1 adds a race in which every other boat is DNC, and a Portsmouth number such as 1050 is taken
-  as a factor, which favors the faster boats.
+  race 1 adds a race in which every other boat is DNC.
 
 ## Rules that must always hold
 
@@ -33,6 +32,7 @@
    reads as a note, gets a warning as set out below.
 7. Unless its ruling or a value for DNE says otherwise, a DNE scores just what a plain DSQ would,
    and it's still never discarded.
+8. No standings are ever printed from entries that have a handicap of 10 or more.
 
 ## Other rules
 
@@ -58,6 +58,6 @@
 - A penalty that scores better than a finisher's place is used, with a warning on standard error.
 - Boats that share a rank are listed by sail number, as text, and the ranks that they cover are
   skipped.
-- A handicap is above 0 and below 10,000, with up to 6 decimals. A penalty is above 0 and up to
-  1,000,000, with up to 1 decimal. A time has whole seconds and is under 100,000 hours. Anything
-  else is refused, and never rounded.
+- A handicap is above 0 and below 10, with up to 6 decimals, even for a boat that never raced. A
+  penalty is above 0 and up to 1,000,000, with up to 1 decimal. A time has whole seconds and is
+  under 100,000 hours. Anything else is refused, and never rounded or converted.

@@ -34,8 +34,8 @@ They're CSV in UTF-8, with a heading line. Lines and columns can be in any order
 ignored, and case doesn't matter in headings, sail numbers or codes. example/ has one of each.
 
 **Entries** has `sail`, `handicap` and, if you like, `name`. The handicap is a factor that multiplies
-the elapsed time, such as 0.953. For a Portsmouth number, enter 1000 divided by it, rounded to at
-most 6 decimals.
+the elapsed time, such as 0.953. It has to be above 0 and below 10, or the entries are refused. For a
+Portsmouth number, enter 1000 divided by it, rounded to at most 6 decimals.
 
 **Times** has `race` (a number), `sail`, and either `elapsed` or `start` and `finish`. Times are
 H:MM:SS, and 1:10 the next morning is 25:10:00. In place of an elapsed time or a finish, you can
@@ -89,6 +89,7 @@ A boat can have one ruling in each race.
 **Proved of the files,** once they've been split into lines and cells, if they're accepted:
 
 - Each entry is one boat, with that line's sail number and handicap, and no two share a sail number.
+- No entry has a handicap of 10 or more, and no series with one is scored.
 - Each line of the times gives its own boat's result in its own race, and agrees with its elapsed
   time and its finish. A boat with no line is DNC. The races are those named, in order of number.
 - Each ruling is applied to its own boat and race, with any points that it gives, and no other
@@ -104,7 +105,8 @@ accepted, and the series scored.
 - Splitting a file into lines and cells, what a cell's text means as a time, a number or a code, and
   which single lines are refused. Drawn files check that stray quotes lose no line without a refusal
   or a warning, and that one wrong or repeated line stops the command. Damaged files that are
-  accepted are compared with a plain reader.
+  accepted are compared with a plain reader. Drawn handicaps check that those below 10 are accepted,
+  and that a larger one is refused by its line.
 - The options, the exit codes, and which file is read as the entries, the times or the rulings.
 - All the printed text. The table, the footnotes and the working are compared, apart from spacing,
   with a separate plain model on drawn series of four boats. So are the warnings for lenient

@@ -14,6 +14,9 @@ pub type Fleet { pub readonly boats: List<Boat>, index_by_sail: Map<Text, Size> 
 
 pub const entry_columns: List<Text> = ["sail", "handicap"]
 
+const handicap_format = "a factor below 10 that multiplies the elapsed time "
+  + "(above 0, with up to 6 decimals). For a Portsmouth number, enter 1000 divided by it"
+
 pub fn fleet_from(rows: [Row]) -> Fleet {
   // Each line is a boat, with that line's sail number and handicap.
   claim if succeeds {
@@ -42,8 +45,8 @@ pub fn fleet_from(rows: [Row]) -> Fleet {
       fail row.problem("{sail} is already entered, on line {rows[earlier].line}")
     }
 
-    handicap = parse_handicap(row.required("handicap"))
-      else fail row.misfit("handicap", "a factor above 0 and below 10000, with up to 6 decimals")
+    handicap =
+      parse_handicap(row.required("handicap")) else fail row.misfit("handicap", handicap_format)
     fleet.index_by_sail[key] = fleet.boats.size
     fleet.boats.push(Boat { sail, name: row.optional("name") else "", handicap })
   }

@@ -1,11 +1,14 @@
 // Scores one race: handicaps turn elapsed times into corrected times, and those into places.
 import ./points { Points }
 
-// These limits are far beyond any race. They keep a time multiplied by a factor within an Int.
+// This limit is far beyond any race. It keeps a time multiplied by a handicap within an Int.
 pub const max_hours = 99_999
 pub type Elapsed = Int where 1 <= it < (max_hours + 1) * 3600  // in seconds
 pub type Factor = Decimal(6)
-pub type Handicap = Factor where 0 < it < 10_000
+
+// No real factor is as large as 10. A Portsmouth number is, but it divides the time, so as a factor
+// it would turn a race upside down.
+pub type Handicap = Factor where 0 < it < 10
 
 const million = 1_000_000
 

@@ -7,7 +7,7 @@ test "a corrected time is rounded to the nearest second, and a half goes up" {
 }
 
 test "the longest time and the largest handicap don't overflow" {
-  expect corrected_time(359_999_999, 9999.999999) == 3_599_999_989_640
+  expect corrected_time(359_999_999, 9.999999) == 3_599_999_630
 }
 
 test "boats that are level share the points of their places" {
