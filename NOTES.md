@@ -2,19 +2,7 @@
 
 ## Open questions
 
-- **What does redress give a boat that has no other race to average?** The spec doesn't say, and
-  any figure would be invented. For now the command refuses, and names the boat and the race.
-- **What if the discards would leave no race to count?** Every total would be 0, and the last race
-  alone would decide the trophy. For now the command refuses.
-- **Do penalty scores count toward a redress average?** The spec leaves out only other redress, so
-  they do, even a non-excludable disqualification and a race that the boat didn't come to.
-- **Who wins if both tie breaks leave boats level?** Nothing is left but the order of the input or
-  the sail numbers, so they share the rank, and the club decides about the trophy.
-- **Should a line that may have been passed over stop the command?** A row of several lines, or a
-  code in an ignored column, may be a lost ruling or just a note. For now each gets a warning, and
-  the standings are printed. Refusing them would be safer, but would turn away some good files.
-- **Should a figure that's valid but unlikely get a warning?** For now it doesn't. Race 11 typed for
-  race 1 adds a race in which every other boat is DNC.
+None.
 
 ## Rules that must always hold
 
@@ -38,6 +26,9 @@
 
 - The series' races are those with a line in the times, in the order of their numbers, which may
   have gaps. To abandon a race, take out its lines. A race that nobody finished is still scored.
+- An unlikely race number, such as 11 typed for 1, gets no warning, since it shows in the table as a
+  column of its own.
+- Discards that would leave no race to count are refused.
 - A ruling for a race or a boat that doesn't exist is refused, and so is a second entry for a sail
   number, or a second time for a boat in a race.
 - A line that gives an elapsed time and a finish is refused unless they agree. A finish that isn't
@@ -50,14 +41,17 @@
 - A cell in an ignored column of the times or the rulings gets a warning if it starts with a code,
   SCP or RDG that neither its line nor the boat's score in that race has. It changes no score, and a
   code that's further into a note gets no warning.
+- Neither of those two warnings stops the command: the standings are still printed.
 - Redress replaces the boat's score even if its own finish was better, and can be discarded.
+- Redress with no other race to average is refused, and the message names the boat.
+- Penalty scores count toward a redress average, even a DNE or a DNC.
 - SCP is refused for a boat with no time. Its score isn't capped at a DNF's.
 - Only a value for DSQ carries over, and only to DNE, whether it's high or low. A value for DNE
   doesn't set DSQ, one for DNF sets only DNF, and one ruling's own points set no other's.
 - Two columns with the same heading are refused, even if they'd be ignored, unless it's blank.
 - A penalty that scores better than a finisher's place is used, with a warning on standard error.
-- Boats that share a rank are listed by sail number, as text, and the ranks that they cover are
-  skipped.
+- Boats that are level after both tie breaks share the rank. They're listed by sail number, as text,
+  and the ranks that they cover are skipped.
 - A handicap is above 0 and below 10, with up to 6 decimals, even for a boat that never raced. A
   penalty is above 0 and up to 1,000,000, with up to 1 decimal. A time has whole seconds and is
   under 100,000 hours. Anything else is refused, and never rounded or converted.

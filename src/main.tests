@@ -256,6 +256,14 @@ test "a handicap just below 10 is accepted" with scenarios {
   })
 }
 
+test "an unlikely race number is a column of its own, with no warning" with scenarios {
+  scenarios.run(main, autostart: false, () => {
+    result = score_lines("A,1\nB,1\n", "1,A,1:00:00\n11,B,1:01:00\n")
+    expect result.exit_code == 0 and result.stderr == ""
+    expect result.stdout.contains("Name  R1     R11    Gross")
+  })
+}
+
 test "a short line that's hidden by dittos gets a warning" with scenarios {
   with_example(() => {
     write_file("short", "race,sail,ruling,points,note\n1,IRL 8,DSQ,,\"\n1,GBR 12,DNE,\"\n")
