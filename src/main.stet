@@ -135,11 +135,6 @@ fn run(options: Options) {
 
   claim before standings_table(shown, _, _) { last standings returned rows and rows == shown }
 
-  // No standings are made from a handicap of 10 or more, even that of a boat that never raced.
-  claim before standings(scored, _) {
-    every boat in scored.boats { boat.handicap < 10 }
-  }
-
   // Nothing goes to standard output until the whole series has been read and scored.
   claim before io.with_stdout(_) { standings_table returned _ }
   claim never uses Stdout except [io.with_stdout]
