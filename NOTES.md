@@ -2,7 +2,8 @@
 
 ## Open questions
 
-None.
+- Should a times file with no lines be accepted when the entries have divisions? It's refused, as it
+  is without them. So "no races yet" is only printed once some other division has raced.
 
 ## Rules that must always hold
 
@@ -21,16 +22,28 @@ None.
 7. Unless its ruling or a value for DNE says otherwise, a DNE scores just what a plain DSQ would,
    and it's still never discarded.
 8. No standings are ever printed from entries that have a handicap of 10 or more.
+9. Apart from its name, a division that has raced gets exactly the standings that its own lines and
+   settings would give if they were run alone. Nothing about another division changes them.
+10. When standings are printed, every boat in a division that has raced is in exactly one table.
 
 ## Other rules
 
-- The series' races are those with a line in the times, in the order of their numbers, which may
-  have gaps. To abandon a race, take out its lines. A race that nobody finished is still scored.
+- Each division is a series of its own, and entries that name no division are one series.
+- A series' races are those in which one of its boats has a line in the times, even a DNC. They're
+  in the order of their numbers, which may have gaps. To abandon a race, take out its lines. A race
+  that nobody finished is still scored.
+- Two spellings name the same division if they differ only in case, in spaces at their ends, or in
+  how an accented letter was typed, as with sail numbers. The one that's first as text is shown.
+- Divisions are listed by their names in lower case, as text, so `Class 10` is before `Class 2`.
+- With divisions, if several lines of a file are wrong, the one that's named may not be the first.
+- If several divisions can't be scored, the message names the first that would have been listed.
+- In an option, a division's name runs to the last `=` of `-d`, or the last `:` before the last `=`
+  of `-p`. Giving the same setting twice is refused even if the two values agree.
 - An unlikely race number, such as 11 typed for 1, gets no warning, since it shows in the table as a
   column of its own.
-- Discards that would leave no race to count are refused.
-- A ruling for a race or a boat that doesn't exist is refused, and so is a second entry for a sail
-  number, or a second time for a boat in a race.
+- Discards that would leave no race to count are refused, unless the division hasn't raced.
+- A ruling for a boat that doesn't exist, or a race that its series didn't have, is refused. So is a
+  second entry for a sail number, even in another division, or a second time for a boat in a race.
 - A line that gives an elapsed time and a finish is refused unless they agree. A finish that isn't
   after its start is refused, and not taken for the next day.
 - A start that's filled in has to be a time, or the same code as the line's result, even if the
@@ -40,16 +53,19 @@ None.
   row of several lines gets a warning, since a line that's short of cells looks like a note.
 - A cell in an ignored column of the times or the rulings gets a warning if it starts with a code,
   SCP or RDG that neither its line nor the boat's score in that race has. It changes no score, and a
-  code that's further into a note gets no warning.
+  code that's further into a note gets no warning. The `division` column is an ignored one only if
+  the entries name no division.
 - Neither of those two warnings stops the command: the standings are still printed.
 - Redress replaces the boat's score even if its own finish was better, and can be discarded.
 - Redress with no other race to average is refused, and the message names the boat.
 - Penalty scores count toward a redress average, even a DNE or a DNC.
 - SCP is refused for a boat with no time. Its score isn't capped at a DNF's.
 - Only a value for DSQ carries over, and only to DNE, whether it's high or low. A value for DNE
-  doesn't set DSQ, one for DNF sets only DNF, and one ruling's own points set no other's.
+  doesn't set DSQ, one for DNF sets only DNF, and one ruling's own points set no other's. A value
+  for DNE is used as given, even if it's below the one for DSQ, or a division has its own for DSQ.
 - Two columns with the same heading are refused, even if they'd be ignored, unless it's blank.
-- A penalty that scores better than a finisher's place is used, with a warning on standard error.
+- A penalty that scores better than a finisher's place in its own division is used, with a warning
+  on standard error.
 - Boats that are level after both tie breaks share the rank. They're listed by sail number, as text,
   and the ranks that they cover are skipped.
 - A handicap is above 0 and below 10, with up to 6 decimals, even for a boat that never raced. A
