@@ -35,7 +35,8 @@ ignored, and case doesn't matter in headings, sail numbers or codes. example/ ha
 
 **Entries** has `sail`, `handicap` and, if you like, `name`. The handicap is a factor that multiplies
 the elapsed time, such as 0.953. It has to be above 0 and below 10, or the entries are refused. For
-a Portsmouth number, enter 1000 divided by it, rounded to at most 6 decimals.
+a Portsmouth number, enter 1000 divided by it, rounded to at most 6 decimals. For a US Portsmouth
+number, enter 100 divided by it.
 
 **Times** has `race` (a number), `sail`, and either `elapsed` or `start` and `finish`. Times are
 H:MM:SS, and 1:10 the next morning is 25:10:00. In place of an elapsed time or a finish, you can

@@ -15,7 +15,8 @@ pub type Fleet { pub readonly boats: List<Boat>, index_by_sail: Map<Text, Size> 
 pub const entry_columns: List<Text> = ["sail", "handicap"]
 
 const handicap_format = "a factor below 10 that multiplies the elapsed time "
-  + "(above 0, with up to 6 decimals). For a Portsmouth number, enter 1000 divided by it"
+  + "(above 0, with up to 6 decimals). For a Portsmouth number, enter 1000 divided by it. "
+  + "For a US Portsmouth number, enter 100 divided by it"
 
 pub fn fleet_from(rows: [Row]) -> Fleet {
   // Each line is a boat, with that line's sail number and handicap.

@@ -135,6 +135,15 @@ test "a value for DNE doesn't set DSQ" with scenarios {
   })
 }
 
+test "a value for DNE is used as given, even below the one for DSQ" with scenarios {
+  scenarios.run(main, autostart: false, () => {
+    result = score_five_boats(1, "1,A,DNE,\n1,B,DSQ,\n", "-p DSQ=10 -p DNE=7")
+    expect result.exit_code == 0 and result.stderr == ""
+    expect result.stdout.contains("A           7 DNE ")
+    expect result.stdout.contains("B           10 DSQ ")
+  })
+}
+
 test "a DNE at the value for DSQ is kept and averaged, and takes no other ruling's points"
     with scenarios {
   scenarios.run(main, autostart: false, () => {
@@ -224,7 +233,8 @@ test "Portsmouth numbers are refused, with what to enter instead" with scenarios
     expect score_lines("Laser,1100\nRS400,940\nTopper,1365\n", times) == refusal(
       1,
       "entries: line 2: the handicap \"1100\" isn't a factor below 10 that multiplies the elapsed "
-        + "time (above 0, with up to 6 decimals). For a Portsmouth number, enter 1000 divided by it",
+        + "time (above 0, with up to 6 decimals). For a Portsmouth number, enter 1000 divided by it"
+        + ". For a US Portsmouth number, enter 100 divided by it",
     )
 
     converted = score_lines("Laser,0.909091\nRS400,1.06383\nTopper,0.732601\n", times)
