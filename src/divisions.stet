@@ -1,10 +1,21 @@
 // Sorts the files' lines into divisions, so that each can be read as a series of its own.
+import printf
 import unicode
 import ./entries { Fleet, fleet_from }
-import ./sheet { Row }
+import ./rulings { apply_rulings }
+import ./series { Race, Series }
+import ./sheet { BadLine, Row }
+import ./times { races_from }
 
 // Entries that name no division make one, which has no name.
-pub data Division { name: Text?, fleet: Fleet }
+pub data Division { name: Text?, fleet: Fleet, races: List<Race> = [] }
+
+pub fn Division.series(self) -> Series { Series { boats: @fleet.boats, races: @races } }
+
+// Starts a title or a message with the division's name, if it has one.
+pub fn Division.label(self, text: Str) -> Text {
+  if @name is some(name) { "{printf.replace_control_chars(name)}: {text}" } else { text }
+}
 
 // Returns the divisions in the order of their names, ignoring case.
 pub fn divisions_from(entries: [Row]) -> List<Division> {
@@ -48,5 +59,24 @@ fn check_division(row: Row, division: Division) {
   own = division.name else return
   if unicode.name_key(named) != unicode.name_key(own) {
     fail row.misfit("division", "{row.required("sail")}'s, which is {own}")
+  }
+}
+
+// Gives each division the races that its own lines of the times make, which may be none.
+pub fn add_races(times: [List<Row>], edit divisions: List<Division>) {
+  require times.size == divisions.size
+
+  if times.all(own => own.is_empty()) {
+    fail BadLine { line: 1, message: "no times follow the heading" }
+  }
+
+  for i, edit division in divisions { division.races = races_from(times[i], division.fleet) }
+}
+
+pub fn add_rulings(rulings: [List<Row>], edit divisions: List<Division>) {
+  require rulings.size == divisions.size
+
+  for i, edit division in divisions {
+    apply_rulings(rulings[i], division.fleet, edit division.races, division.name)
   }
 }

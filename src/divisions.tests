@@ -1,5 +1,4 @@
 import ./helpers { read_rows }
-import ./sheet { BadLine }
 
 fn divisions_of(lines: Str) -> List<Division> {
   divisions_from(read_rows("sail,handicap,division\n{lines}", []))
@@ -69,4 +68,16 @@ test "a line is refused if it names another division, or no boat that's entered"
 
 test "if the entries name no division, the other files' column is ignored" {
   expect line_numbers("A,1,\nB,1,\n", "1,A,Fast\n1,B,Slow\n") == [[2, 3]]
+}
+
+test "a division may have no times, but the file has to have some" {
+  var divisions = divisions_of(each(three_divisions, "F,1,\n"))
+  expect add_races(lines_by_division([], divisions), edit divisions) fails BadLine { line: 1, .. }
+
+  add_races(
+    lines_by_division(read_rows("race,sail,elapsed\n4,F,DNC\n", []), divisions),
+    edit divisions,
+  )
+  expect divisions[0].races.map(race => race.number) == [4]
+  expect divisions[1..].all(division => division.races.is_empty())
 }

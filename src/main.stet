@@ -4,20 +4,21 @@
 import cli
 import io
 import system
-import ./entries { entry_columns, fleet_from }
+import ./divisions { Division, add_races, add_rulings, divisions_from, lines_by_division }
+import ./entries { entry_columns }
 import ./points { Points, parse_penalty_points, penalty_format }
 import ./explanation { footnotes, lenient_penalties, working }
 import ./report { standings_table }
-import ./rulings { apply_rulings, ruling_columns }
-import ./series { Code, Scoring, Series, parse_code }
+import ./rulings { ruling_columns }
+import ./series { Code, Scoring, parse_code }
 import ./sheet { BadLine, Row, read_sheet }
-import ./standings { standings }
-import ./times { optional_time_columns, races_from, time_columns }
+import ./standings { Standing, standings }
+import ./times { optional_time_columns, time_columns }
 import ./unapplied { unapplied_rulings }
 
 // Prints the standings of a sailing series. The files are CSV, with a heading line.
 data Options {
-  entries: cli.File,              // columns sail, handicap and perhaps name
+  entries: cli.File,              // columns sail, handicap and perhaps name and division
   times: cli.File,                // columns race, sail, and either elapsed or start and finish
   rulings: cli.File?,             // columns race, sail, ruling and points
   discards: Size = 0,             // how many worst scores each boat drops
@@ -86,77 +87,126 @@ fn read_file(file: cli.File, columns: [Text]) -> List<Row> {
   sheet.rows
 }
 
-fn read_series(options: Options) -> Series {
-  // A file that's refused stops the command, and the rulings are never passed over.
-  claim if succeeds { fleet_from returned _ and races_from returned _ }
-  claim if succeeds and options.rulings is not none { apply_rulings returned _ }
-  claim if succeeds { result.boats.all_distinct(boat => boat.sail) }
-
-  // Each reader gets all the rows of the file that was just read.
-  claim before fleet_from(rows) { last read_file returned split and split == rows }
-  claim before races_from(rows, _) { last read_file returned split and split == rows }
-  claim before apply_rulings(rows, _, _) { last read_file returned split and split == rows }
-
-  // The series is the fleet and the races that they made, with the rulings applied.
-  claim if succeeds { last fleet_from returned made and made.boats == result.boats }
-  claim if succeeds and options.rulings is none {
-    last races_from returned sailed and sailed == result.races
+// Returns each division's lines of the times or the rulings.
+fn read_lines(file: cli.File, columns: [Text], divisions: [Division]) -> List<List<Row>> {
+  // All the rows of the file are sorted into these divisions.
+  claim before lines_by_division(rows, among) {
+    among == divisions and last read_file returned split and split == rows
   }
 
-  claim before apply_rulings(_, _, unruled) {
-    last races_from returned sailed and sailed == unruled
+  claim if succeeds { last lines_by_division returned lines and lines == result }
+
+  rows = read_file(file, columns)
+  lines_by_division(rows, divisions) catch e { fail bad_input(locate(file, e)) }
+}
+
+fn read_divisions(options: Options) -> List<Division> {
+  // A file that's refused stops the command, and the rulings are never passed over.
+  claim if succeeds { divisions_from returned _ and add_races returned _ }
+  claim if succeeds and options.rulings is not none { add_rulings returned _ }
+  claim if succeeds {
+    every division in result { division.fleet.boats.all_distinct(boat => boat.sail) }
+  }
+
+  // Each reader gets all the rows of the file that was just read.
+  claim before divisions_from(rows) { last read_file returned split and split == rows }
+  claim before add_races(lines, _) { last read_lines returned split and split == lines }
+  claim before add_rulings(lines, _) { last read_lines returned split and split == lines }
+
+  // The divisions are those of the entries, with their races added and then the rulings applied.
+  claim before add_races(_, unraced) { last divisions_from returned made and made == unraced }
+  claim if succeeds and options.rulings is none {
+    every add_races(_, raced) returned _ { raced == result }
+  }
+
+  claim before add_rulings(_, unruled) {
+    every add_races(_, raced) returned _ { raced == unruled }
   }
 
   claim if succeeds {
-    every apply_rulings(_, _, ruled) returned _ { ruled == result.races }
+    every add_rulings(_, ruled) returned _ { ruled == result }
   }
 
   entries = read_file(options.entries, entry_columns)
-  fleet = in_file(options.entries, () => fleet_from(entries))
-  times = read_file(options.times, time_columns)
-  var races = in_file(options.times, () => races_from(times, fleet))
+  var divisions = in_file(options.entries, () => divisions_from(entries))
+  times = read_lines(options.times, time_columns, divisions)
+  in_file(options.times, () => add_races(times, edit divisions))
   if options.rulings is some(file) {
-    rulings = read_file(file, ruling_columns)
-    in_file(file, () => apply_rulings(rulings, fleet, edit races))
-    warn_about(file, unapplied_rulings(rulings, ruling_columns, fleet, races))
+    rulings = read_lines(file, ruling_columns, divisions)
+    in_file(file, () => add_rulings(rulings, edit divisions))
+    warn_about(file, unapplied_rulings(rulings, ruling_columns, divisions))
   }
 
   columns = time_columns + optional_time_columns
-  warn_about(options.times, unapplied_rulings(times, columns, fleet, races))
-  Series { boats: fleet.boats, races }
+  warn_about(options.times, unapplied_rulings(times, columns, divisions))
+  divisions
 }
 
-fn run(options: Options) {
-  // What's scored is what was read, and the table is made from those standings.
-  claim before standings(scored, used) {
-    (last read_series returned series and series == scored)
-      and (last read_scoring returned scoring and scoring == used)
+// A division that hasn't raced has no rows.
+data Scored { division: Division, discards: Size, rows: List<Standing> }
+
+fn score(division: Division, scoring: Scoring) -> Scored {
+  claim before standings(scored, used) { scored == division.series() and used == scoring }
+  claim if succeeds and division.races.size > 0 {
+    last standings returned rows and rows == result.rows
   }
 
-  claim before standings_table(shown, _, _) { last standings returned rows and rows == shown }
+  if division.races.is_empty() { return Scored { division, discards: 0, rows: [] } }
 
-  // Nothing goes to standard output until the whole series has been read and scored.
-  claim before io.with_stdout(_) { standings_table returned _ }
-  claim never uses Stdout except [io.with_stdout]
-
-  scoring = read_scoring(options)
-  series = read_series(options)
-  rows = standings(series, scoring) catch e {
-    fail bad_input(match e {
+  rows = standings(division.series(), scoring) catch e {
+    fail bad_input(division.label(match e {
       :too_many_discards(discards, races) =>
         "--discards {discards} would leave no race to count, in a series of {races}"
       :nothing_to_average(sail) =>
         "{sail} has redress in every race, so there's no other race to average"
-    })
+    }))
   }
 
-  for warning in lenient_penalties(rows, series.races) { warn(warning) }
+  Scored { division, discards: scoring.discards, rows }
+}
 
-  var output = standings_table(rows, series.races, scoring.discards) + footnotes(rows)
-  if options.explain {
-    for row in rows { output.add("\n{working(row, series.races)}") }
+// Returns all that's printed for one division.
+fn section(scored: Scored, explain: Bool) -> Text {
+  Scored { division, discards, rows } = scored
+  if division.races.is_empty() {
+    return division.label("{division.fleet.boats.size.with_noun("boat", "boats")}, no races yet\n")
   }
 
+  var text = division.label(standings_table(rows, division.races, discards)) + footnotes(rows)
+  if explain {
+    for row in rows { text.add("\n{working(row, division.races)}") }
+  }
+
+  text
+}
+
+fn run(options: Options) {
+  // What's scored is what was read, and each table is made from those standings.
+  claim before score(scored, used) {
+    (last read_divisions returned divisions and divisions.has(scored))
+      and (last read_scoring returned scoring and scoring == used)
+  }
+
+  claim before standings_table(shown, _, _) {
+    any score(_, _) returned scored { scored.rows == shown }
+  }
+
+  // Nothing goes to standard output until every division has been read and scored.
+  claim before io.with_stdout(_) {
+    last read_divisions returned divisions
+      and every division in divisions { score(division) returned _ }
+  }
+
+  claim never uses Stdout except [io.with_stdout]
+
+  scoring = read_scoring(options)
+  divisions = read_divisions(options)
+  results = divisions.map(division => score(division, scoring))
+  for Scored { division, rows, .. } in results {
+    for warning in lenient_penalties(rows, division.races) { warn(division.label(warning)) }
+  }
+
+  output = results.map(scored => section(scored, options.explain)).join("\n")
   io.with_stdout(print => print(output)) catch e {
     fail Failure { fault: :lost_output, message: "the output is incomplete: {e.text()}" }
   }

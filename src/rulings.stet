@@ -41,7 +41,8 @@ spec fn are_applied(rows: [Row], fleet: Fleet, before: [Race], after: [Race]) ->
 }
 
 // A boat can have only one ruling in a race, or else their order would decide which one stands.
-pub fn apply_rulings(rows: [Row], fleet: Fleet, edit races: List<Race>) {
+// `division` is the fleet's name, for a message.
+pub fn apply_rulings(rows: [Row], fleet: Fleet, edit races: List<Race>, division: Str? = none) {
   // The lines are refused only if one can't be applied, or two are about the same boat and race.
   claim succeeds
     == (has_no_repeats(rows, fleet)
@@ -64,7 +65,7 @@ pub fn apply_rulings(rows: [Row], fleet: Fleet, edit races: List<Race>) {
     number = race_number(row)
     boat = fleet.find(row)
     edit race = races.first_where(each_race => each_race.number == number)
-      else fail row.problem("race {number} isn't in the times")
+      else fail row.problem(missing_race(number, division))
     if lines.get((number, boat)) is some(earlier) {
       sail = fleet.boats[boat].sail
       fail row.problem("{sail} already has a ruling in race {number}, on line {earlier}")
@@ -73,6 +74,11 @@ pub fn apply_rulings(rows: [Row], fleet: Fleet, edit races: List<Race>) {
     lines[(number, boat)] = row.line
     race.results[boat] = ruled_result(row, race.results[boat])
   }
+}
+
+fn missing_race(number: Int, division: Str?) -> Text {
+  whose = if division is some(name) { " for {name}" } else { "" }
+  "race {number} isn't in the times{whose}"
 }
 
 // A penalty replaces the boat's time, and RDG and SCP keep it. Points that are given are never

@@ -3,7 +3,7 @@ import ./clock { parse_time }
 import ./entries { Fleet }
 import ./race { Elapsed }
 import ./series { Race, Result, parse_code }
-import ./sheet { BadLine, Row }
+import ./sheet { Row }
 
 pub const time_columns: List<Text> = ["race", "sail"]
 pub const optional_time_columns: List<Text> = ["elapsed", "start", "finish"]
@@ -39,10 +39,9 @@ spec fn has_nothing_else(rows: [Row], fleet: Fleet, number: Int, results: [Resul
 
 // Returns the races in the order of their numbers. A boat with no line in a race did not come.
 pub fn races_from(rows: [Row], fleet: Fleet) -> List<Race> {
-  // The lines are refused only if there are none, one can't be read, or two are about the same boat
-  // and race.
+  // The lines are refused only if one can't be read, or two are about the same boat and race.
   claim succeeds
-    == (rows.size > 0 and has_no_repeats(rows, fleet) and every row in rows {
+    == (has_no_repeats(rows, fleet) and every row in rows {
       subject(row, fleet) is not none and read_result(row) succeeds
     })
 
@@ -59,10 +58,6 @@ pub fn races_from(rows: [Row], fleet: Fleet) -> List<Race> {
 
   claim if succeeds {
     every i in 1..result.size { result[i - 1].number < result[i].number }
-  }
-
-  if rows.is_empty() {
-    fail BadLine { line: 1, message: "no times follow the heading" }
   }
 
   var results_by_race = Map<Int, List<Result>>(), lines = Map<(Int, Size), Int>()

@@ -1,4 +1,5 @@
 import ./helpers { read_entries, read_times }
+import ./sheet { BadLine }
 
 fn races(text: Str) -> List<Race> { read_times(text, read_entries("sail,handicap\nA,1\nB,1\n")) }
 
@@ -62,6 +63,4 @@ test "a line has to name a race and an entered boat, once" {
     line: 3,
     message: "A already has a result in race 1, on line 2",
   }
-
-  expect races("race,sail,elapsed\n") fails BadLine { line: 1, .. }
 }

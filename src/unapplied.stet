@@ -1,25 +1,34 @@
 // Finds rulings that were typed in a column that isn't read, such as a DSQ beside a time.
 import unicode
-import ./entries { Fleet }
-import ./series { Race, Result, parse_code }
+import ./divisions { Division }
+import ./series { Result, parse_code }
 import ./sheet { BadLine, Row }
 import ./times { race_number }
 
 // Returns a warning for each cell outside `columns` that starts with a ruling which the boat didn't
-// get. It's not a refusal, since a club or a helm can have the same initials as a code. The rows
-// have to have been accepted, and `races` has all of the rulings applied.
+// get. It's not a refusal, since a club or a helm can have the same initials as a code. The lines
+// are by division. They have to have been accepted, and all of the rulings applied.
 pub fn unapplied_rulings(
-  rows: [Row],
+  lines: [List<Row>],
   columns: [Text],
-  fleet: Fleet,
-  races: [Race],
+  divisions: [Division],
 ) -> List<BadLine> {
   var warnings = List<BadLine>()
+  for i, division in divisions { warnings.append(unapplied_in(division, lines[i], columns)) }
+  warnings.sorted_by(warning => warning.line)
+}
+
+fn unapplied_in(division: Division, rows: [Row], columns: [Text]) -> List<BadLine> {
+  // A division's name is no ruling, and doesn't account for one in a note either.
+  var read_columns = copy columns
+  if division.name is not none { read_columns.push("division") }
+
+  var warnings = List<BadLine>()
   for row in rows {
-    for cell in row.cells_outside(columns) {
+    for cell in row.cells_outside(read_columns) {
       ruling = leading_ruling(cell) else continue
       if columns.any(column => row.optional(column)?.upper_ascii() == ruling) { continue }
-      scored = result_for(row, fleet, races) catch _ { panic("the row was accepted") }
+      scored = result_for(row, division) catch _ { panic("the row was accepted") }
       if ruling_in(scored) == ruling { continue }
       warnings.push(row.problem("{ruling} is in a column that's ignored, and isn't applied"))
     }
@@ -38,10 +47,11 @@ fn leading_ruling(cell: Str) -> Text? {
   if parse_code(word) is not none or word == "SCP" or word == "RDG" { word } else { none }
 }
 
-fn result_for(row: Row, fleet: Fleet, races: [Race]) -> Result {
+fn result_for(row: Row, division: Division) -> Result {
   number = race_number(row)
-  race = races.first_where(race => race.number == number) else panic("the row's race was sailed")
-  race.results[fleet.find(row)]
+  race = division.races.first_where(race => race.number == number)
+    else panic("the row's race was sailed")
+  race.results[division.fleet.find(row)]
 }
 
 fn ruling_in(scored: Result) -> Text? {

@@ -1,0 +1,174 @@
+// Runs the real main on entries that have divisions.
+import server/scenarios { CommandResult, run_command, write_file }
+import ./main as command
+
+// Scores the files that have these lines below their headings, and returns what the command did.
+fn score(entries: Str, times: Str, rulings: Str = "", options: Str = "") -> CommandResult {
+  score_files(
+    "sail,handicap,division\n{entries}",
+    "race,sail,elapsed\n{times}",
+    "race,sail,ruling,points\n{rulings}",
+    options,
+  )
+}
+
+fn score_files(entries: Str, times: Str, rulings: Str, options: Str = "") -> CommandResult {
+  var result = CommandResult {}
+  scenarios.run(command.main, autostart: false, () => {
+    write_file("entries", entries)
+    write_file("times", times)
+    write_file("rulings", rulings)
+    result = run_command("entries times rulings {options}")
+  })
+
+  result
+}
+
+fn refusal(exit_code: u8, message: Str) -> CommandResult {
+  CommandResult { exit_code, stderr: "regatta: {message}\n" }
+}
+
+const no_rulings = "race,sail,ruling,points\n"
+
+// The cruisers have no race 2.
+const club_entries = "C1,1,Cruisers\nC2,1,Cruisers\nF1,1,Fast\nF2,1,Fast\nF3,1,Fast\n"
+
+const club_times = "1,C1,1:30:00\n1,C2,1:31:00\n1,F1,0:40:00\n1,F2,0:41:00\n1,F3,0:42:00\n"
+  + "2,F1,0:42:00\n2,F2,0:40:00\n2,F3,0:41:00\n"
+  + "3,C1,DNF\n3,C2,1:35:00\n3,F1,0:41:00\n3,F2,0:42:00\n3,F3,0:40:00\n"
+
+test "each division has its own places, default penalty and column widths" with scenarios {
+  entries =
+    "sail,handicap,division\nF1,1,fast\nC1,0.9,cruisers\nF2,1.1,Fast\nC2,1,cruisers\nF3,1,fast\n"
+  times = """
+    race,sail,elapsed,division
+    1,F1,0:50:00,FAST
+    1,C1,1:40:00,Cruisers
+    1,F2,0:45:00,
+    1,C2,1:31:00,
+    1,F3,DNF,fast
+    2,F1,0:40:00,
+    2,F2,0:40:00,
+    2,F3,0:41:00,
+    2,C1,1:20:00,
+    """
+  stdout = """
+    cruisers: 2 boats, 2 races, 0 discards
+
+    Rank  Sail  Name  R1  R2     Gross  Total
+    1     C1          1   1          2      2
+    2     C2          2   3 DNC      5      5
+
+    Fast: 3 boats, 2 races, 0 discards
+
+    Rank  Sail  Name  R1     R2  Gross  Total
+    1     F1          2      1       3      3
+    2     F2          1      3       4      4
+    3     F3          4 DNF  2       6      6
+
+    """
+  expect score_files(entries, times, no_rulings) == CommandResult { stdout }
+}
+
+test "each division has its own races and working, and one with no races has one line"
+    with scenarios {
+  entries = "S1,0.9,Slow\nJ1,0.6,Juniors\nF1,1.1,Fast\n"
+  times = "1,F1,0:50:00\n2,F1,RET\n2,S1,1:00:00\n4,S1,1:10:00\n"
+  stdout = """
+    Fast: 1 boat, 2 races, 1 discard (in parentheses)
+
+    Rank  Sail  Name  R1  R2       Gross  Total
+    1     F1          1   (2 RET)      3      1
+
+    F1, rank 1
+      R1  1  counts     0:50:00 x 1.1 = 0:55:00, place 1
+      R2  2  discarded  RET, retired
+      Total: 1 = 1
+
+    Juniors: 1 boat, no races yet
+
+    Slow: 1 boat, 2 races, 1 discard (in parentheses)
+
+    Rank  Sail  Name  R2   R4  Gross  Total
+    1     S1          (1)  1       2      1
+
+    S1, rank 1
+      R2  1  discarded  1:00:00 x 0.9 = 0:54:00, place 1
+      R4  1  counts     1:10:00 x 0.9 = 1:03:00, place 1
+      Total: 1 = 1
+
+    """
+  expect score(entries, times, options: "-d 1 -e") == CommandResult { stdout }
+}
+
+test "a boat with no division is refused, if another has one" with scenarios {
+  expect score("C1,1,Cruisers\nC2,1,\nF1,1,Fast\n", "1,C1,1:30:00\n1,F1,0:40:00\n")
+    == refusal(1, "entries: line 3: the division is blank")
+}
+
+test "a ruling for a race that only another division had is refused" with scenarios {
+  expect score(club_entries, club_times, "2,F1,DSQ,\n2,C1,RDG,\n")
+    == refusal(1, "rulings: line 3: race 2 isn't in the times for Cruisers")
+}
+
+test "a ruling for a division that hasn't raced is refused" with scenarios {
+  expect score("{club_entries}J1,1,Juniors\n", club_times, "1,J1,DNC,\n")
+    == refusal(1, "rulings: line 2: race 1 isn't in the times for Juniors")
+}
+
+test "a time or a ruling that names another division is refused" with scenarios {
+  entries = "sail,handicap,division\n{club_entries}"
+  times = "race,sail,elapsed,division\n1,F1,0:40:00,fast\n"
+  rulings = "race,sail,ruling,points,division\n1,F1,DSQ,,\n"
+  problem = "line 3: the division \"Cruisers\" isn't F2's, which is Fast"
+  expect if each(true, false) {
+    score_files(entries, "{times}1,F2,DNF,Cruisers\n", rulings) == refusal(1, "times: {problem}")
+  } else {
+    score_files(entries, times, "{rulings}1,F2,DSQ,,Cruisers\n") == refusal(1, "rulings: {problem}")
+  }
+}
+
+test "discards that leave one division no race name it, and none is printed" with scenarios {
+  expect score(club_entries.replace("Cruisers", "Yachts"), club_times, options: "-d 2")
+    == refusal(1, "Yachts: --discards 2 would leave no race to count, in a series of 2")
+}
+
+test "another division's races give no average for redress" with scenarios {
+  expect score(club_entries, club_times, "1,C1,RDG,\n3,C1,RDG,\n")
+    == refusal(1, "Cruisers: C1 has redress in every race, so there's no other race to average")
+}
+
+test "a penalty is only lenient beside the finishers of its own division" with scenarios {
+  // Three fast boats finished race 3, but only one cruiser.
+  (points, stderr) = each(
+    ("1", ""),
+    ("0.9", "regatta: warning: Cruisers: in race 3, DNF scores better than a boat that finished\n"),
+  )
+  result = score(club_entries, club_times, options: "-p DNF={points}")
+  expect result.exit_code == 0 and result.stderr == stderr
+}
+
+test "a division's name isn't taken for a ruling, and hides no note's warning" with scenarios {
+  entries = "sail,handicap,division\nA,1,OCS\nB,1,NSC juniors\n"
+  times = "race,sail,elapsed,division,note\n1,A,1:00:00,OCS,OCS\n1,B,1:00:00,NSC juniors,DSQ\n"
+  expect score_files(entries, times, no_rulings).stderr == """
+    regatta: warning: times: line 2: OCS is in a column that's ignored, and isn't applied
+    regatta: warning: times: line 3: DSQ is in a column that's ignored, and isn't applied
+
+    """
+}
+
+test "if no boat names a division, the column is ignored in every file" with scenarios {
+  entries = "sail,handicap,division\nA,1,\nB,1,\n"
+  times = "race,sail,elapsed,division\n1,A,1:00:00,Fast\n1,B,1:01:00,OCS\n"
+  result = score_files(entries, times, no_rulings)
+  expect result.exit_code == 0 and result.stdout.starts_with("2 boats, 1 race, 0 discards\n")
+  expect result.stderr
+    == "regatta: warning: times: line 3: OCS is in a column that's ignored, and isn't applied\n"
+}
+
+test "a division's name can't send codes to the terminal" with scenarios {
+  result = score("A,1,X\u{1b}[2J\nB,1,X\u{1b}[2J\n", "1,A,1:00:00\n", options: "-p DNC=0.5")
+  expect result.stdout.starts_with("X\u{fffd}[2J: 2 boats, ")
+  expect result.stderr.starts_with("regatta: warning: X\u{fffd}[2J: in race 1, ")
+}
