@@ -172,3 +172,74 @@ test "a division's name can't send codes to the terminal" with scenarios {
   expect result.stdout.starts_with("X\u{fffd}[2J: 2 boats, ")
   expect result.stderr.starts_with("regatta: warning: X\u{fffd}[2J: in race 1, ")
 }
+
+test "a division has its own discards, redress and ties" with scenarios {
+  stdout = """
+    Cruisers: 2 boats, 2 races, 0 discards
+
+    Rank  Sail  Name  R1  R3     Gross  Total
+    1     C1          1   1 RDG      2      2
+    2     C2          2   1          3      3
+
+    C1's redress is the average of 1 other race, before discards: 1 / 1 gives 1.
+
+    Fast: 3 boats, 3 races, 1 discard (in parentheses)
+
+    Rank  Sail  Name  R1   R2   R3   Gross  Total
+    1     F3          (3)  2    1        6      3
+    2     F1          1    (3)  2        6      3
+    3     F2          2    1    (3)      6      3
+
+    F3 beats F1, also on 3, by all scores from the last race backward: 1, 2, 3 against 2, 3, 1.
+    F1 beats F2, also on 3, by all scores from the last race backward: 2, 3, 1 against 3, 1, 2.
+
+    """
+  options = each("-d cruisers=0 -d 1", "-d 1 --discards=CRUISERS=0", "-d Fast=1")
+  expect score(club_entries, club_times, "3,C1,RDG,\n", options) == CommandResult { stdout }
+}
+
+test "a division has its own penalty values, even with = in its name" with scenarios {
+  entries = "A,1,PY<=1100\nB,1,PY<=1100\nC,1,PY<=1100\nD,1,PY<=1100\n"
+    + "W,1,PY>1100\nX,1,PY>1100\nY,1,PY>1100\nZ,1,PY>1100\n"
+  times = "1,A,0:40:00\n1,B,0:41:00\n1,C,0:42:00\n1,D,DNF\n"
+    + "1,W,0:50:00\n1,X,0:51:00\n1,Y,0:52:00\n1,Z,DNF\n"
+  options = "-p 'py<=1100:DSQ=12' -p DSQ=8 -p DNF=7 -p 'PY>1100:DNF=1.5'"
+  stdout = """
+    PY<=1100: 4 boats, 1 race, 0 discards
+
+    Rank  Sail  Name  R1      Gross  Total
+    1     B           1           1      1
+    2     C           2           2      2
+    3     D           7 DNF       7      7
+    4     A           12 DNE     12     12
+
+    PY>1100: 4 boats, 1 race, 0 discards
+
+    Rank  Sail  Name  R1       Gross  Total
+    1     X           1            1      1
+    2     Z           1.5 DNF    1.5    1.5
+    3     Y           2            2      2
+    4     W           8 DNE        8      8
+
+    """
+  stderr = "regatta: warning: PY>1100: in race 1, DNF scores better than a boat that finished\n"
+  expect score(entries, times, "1,A,DNE,\n1,W,DNE,\n", options) == CommandResult { stdout, stderr }
+}
+
+test "an option can name a division that hasn't raced, or that starts with a dash" with scenarios {
+  result = score("{club_entries}J1,1,-J\n", club_times, options: "-d -j=9 -p -j:DNF=3")
+  expect result.exit_code == 0
+    and result.stdout.starts_with("-J: 1 boat, no races yet\n\nCruisers: ")
+}
+
+test "an option for a division that no boat is in exits with 2" with scenarios {
+  entries = each(club_entries, club_entries.replace("Cruisers", "").replace("Fast", ""))
+  name = each("Cruiser", "")
+  expect score(entries, club_times, options: each("-d {name}=1", "-p {name}:DNF=3"))
+    == refusal(2, "an option names the division \"{name}\", but no boat is in it")
+}
+
+test "the same setting twice for a division exits with 2" with scenarios {
+  expect score(club_entries, club_times, options: "-d Fast=1 -d fast=1")
+    == refusal(2, "--discards was given twice for fast")
+}

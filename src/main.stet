@@ -1,4 +1,4 @@
-// regatta ENTRIES TIMES [RULINGS] [--discards N] [--penalty CODE=POINTS]... [--explain]
+// regatta ENTRIES TIMES [RULINGS] [-d [NAME=]N]... [-p [NAME:]CODE=POINTS]... [--explain]
 //
 // Reads the command line and the files, and prints the standings. No other module uses a port.
 import cli
@@ -6,32 +6,33 @@ import io
 import system
 import ./divisions { Division, add_races, add_rulings, divisions_from, lines_by_division }
 import ./entries { entry_columns }
-import ./points { Points, parse_penalty_points, penalty_format }
 import ./explanation { footnotes, lenient_penalties, working }
 import ./report { standings_table }
 import ./rulings { ruling_columns }
-import ./series { Code, Scoring, parse_code }
+import ./series { Scoring }
+import ./settings { Settings, settings_from }
 import ./sheet { BadLine, Row, read_sheet }
 import ./standings { Standing, standings }
 import ./times { optional_time_columns, time_columns }
 import ./unapplied { unapplied_rulings }
 
 // Prints the standings of a sailing series. The files are CSV, with a heading line.
+// -d NAME=N and -p NAME:CODE=POINTS are for the division NAME, in place of -d N and -p CODE=POINTS.
 data Options {
-  entries: cli.File,              // columns sail, handicap and perhaps name and division
-  times: cli.File,                // columns race, sail, and either elapsed or start and finish
-  rulings: cli.File?,             // columns race, sail, ruling and points
-  discards: Size = 0,             // how many worst scores each boat drops
-  penalties: List<(Text, Text)>,  // a penalty, as in DNF=12 (default: entries + 1; DSQ's for DNE)
-  explain: Bool,                  // show the working for every boat and race
+  entries: cli.File,             // columns sail, handicap and perhaps name and division
+  times: cli.File,               // columns race, sail, and either elapsed or start and finish
+  rulings: cli.File?,            // columns race, sail, ruling and points
+  discards: List<cli.AnyText>,   // how many worst scores each boat drops (0 by default)
+  penalties: List<cli.AnyText>,  // a penalty, as in DNF=12 (default: entries + 1; DSQ's for DNE)
+  explain: Bool,                 // show the working for every boat and race
 }
 
 Options is cli.Cli {
   entries as "ENTRIES",
   times as "TIMES",
   rulings as "RULINGS",
-  discards as "-d --discards N",
-  penalties as "-p --penalty CODE=POINTS",
+  discards as "-d --discards [NAME=]N",
+  penalties as "-p --penalty [NAME:]CODE=POINTS",
   explain as "-e --explain"
 }
 
@@ -43,23 +44,10 @@ table Fault   | exit_code: u8 {
 
 data Failure { fault: Fault, message: Text }
 
-fn read_scoring(options: Options) -> Scoring {
-  var penalties = Map<Code, Points>()
-  for (name, value) in options.penalties {
-    code = parse_code(name) else {
-      codes = Code.all.map(code => code.label()).join(", ")
-      fail bad_command("--penalty: \"{name}\" isn't one of {codes}")
-    }
-
-    if penalties.has(code) {
-      fail bad_command("--penalty: {code.label()} was given twice")
-    }
-
-    penalties[code] = parse_penalty_points(value)
-      else fail bad_command("--penalty: \"{value}\" isn't {penalty_format}")
-  }
-
-  Scoring { discards: options.discards, penalties }
+fn read_settings(options: Options) -> Settings {
+  discards = options.discards.map(option => option.text())
+  penalties = options.penalties.map(option => option.text())
+  settings_from(discards, penalties) catch e { fail bad_command(e.message) }
 }
 
 fn bad_command(message: Str) -> Failure { Failure { fault: :bad_command, message } }
@@ -184,7 +172,7 @@ fn run(options: Options) {
   // What's scored is what was read, and each table is made from those standings.
   claim before score(scored, used) {
     (last read_divisions returned divisions and divisions.has(scored))
-      and (last read_scoring returned scoring and scoring == used)
+      and (last read_settings returned settings and settings.scoring_for(scored.name) == used)
   }
 
   claim before standings_table(shown, _, _) {
@@ -199,9 +187,13 @@ fn run(options: Options) {
 
   claim never uses Stdout except [io.with_stdout]
 
-  scoring = read_scoring(options)
+  settings = read_settings(options)
   divisions = read_divisions(options)
-  results = divisions.map(division => score(division, scoring))
+  if settings.unknown_name(divisions.filter_map(division => copy division.name)) is some(name) {
+    fail bad_command("an option names the division \"{name}\", but no boat is in it")
+  }
+
+  results = divisions.map(division => score(division, settings.scoring_for(division.name)))
   for Scored { division, rows, .. } in results {
     for warning in lenient_penalties(rows, division.races) { warn(division.label(warning)) }
   }
