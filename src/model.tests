@@ -1,7 +1,7 @@
 // Compares the whole command with a slow model, which is written from the rules in README.md and
 // calls none of the program's code. The model counts points in tenths.
 import random
-import server/scenarios { run_command, read_file, write_file }
+import server/scenarios { CommandResult, run_command, read_file, write_file }
 import ./main as command
 
 // There are few times and handicaps, so that boats often tie.
@@ -31,6 +31,7 @@ data Values { dsq: Value = :not_given, dne: Value = :not_given }
 
 const fleet_size = 4
 const sails: [Str; 4] = ["A", "B", "C", "D"]
+const everyone: List<Int> = [0, 1, 2, 3]
 type Ratings = [Rating; 4]
 type Days = [Day; 4]
 
@@ -59,24 +60,25 @@ fn clock(seconds: Int) -> Text {
   "{seconds / 3600}:{(seconds % 3600 / 60).zero_pad(2)}:{(seconds % 60).zero_pad(2)}"
 }
 
-// DNF is given 4.5 on the command line, and the entries plus 1 are 5.
-fn race_cell(days: Days, ratings: Ratings, values: Values, boat: Int) -> Cell {
-  dne_tenths = values.dne.tenths else values.dsq.tenths else 50
+// DNF is given 4.5 on the command line. `boats` are those in the series, here and below.
+fn race_cell(days: Days, boats: [Int], ratings: Ratings, values: Values, boat: Int) -> Cell {
+  usual = 10 * (boats.size + 1)
+  dne_tenths = values.dne.tenths else values.dsq.tenths else usual
   match days[boat].effective_ruling() {
     :rdg => return penalty(0, " RDG", "the average of the races without redress")
-    :dsq => return penalty(values.dsq.tenths else 50, " DSQ", "disqualified")
+    :dsq => return penalty(values.dsq.tenths else usual, " DSQ", "disqualified")
     :dsq_for_seven => return penalty(70, " DSQ", "disqualified")
     :dne => return penalty(dne_tenths, " DNE", "disqualified, and not excludable")
     :dne_for_eight => return penalty(80, " DNE", "disqualified, and not excludable")
     :nothing | :scp => {}
   }
 
-  if days[boat].sailed is :absent { return penalty(50, " DNC", "did not come") }
+  if days[boat].sailed is :absent { return penalty(usual, " DNC", "did not come") }
   :timed(elapsed) = days[boat].sailed else return penalty(45, " DNF", "did not finish")
   own = corrected(days[boat], ratings[boat]) else panic("a boat with a time has a corrected one")
 
   var order = List<Int>(), shared = List<Int>()
-  for other in 0..fleet_size {
+  for other in boats {
     if corrected(days[other], ratings[other]) is some(time) { order.push(time) }
   }
 
@@ -102,12 +104,13 @@ fn race_cell(days: Days, ratings: Ratings, values: Values, boat: Int) -> Cell {
 // Returns none if the boat has redress and no other race.
 fn series_cells(
   races: [Days],
+  boats: [Int],
   ratings: Ratings,
   values: Values,
   boat: Int,
   discards: Int,
 ) -> List<Cell>? {
-  var cells = races.map(days => race_cell(days, ratings, values, boat))
+  var cells = races.map(days => race_cell(days, boats, ratings, values, boat))
   others = cells.filter(cell => cell.code != " RDG").map(cell => cell.tenths)
   if others.is_empty() { return none }
   hundredths = others.sum() * 10 / others.size
@@ -150,18 +153,24 @@ fn race_number(index: Int) -> Int { 3 * index + 5 }
 data Line { rank: Int, mark: Str, sail: Str, cells: List<Cell> }
 
 // Returns the table's lines from the top, or none if the series can't be scored.
-fn ranked_lines(races: [Days], ratings: Ratings, values: Values, discards: Int) -> List<Line>? {
+fn ranked_lines(
+  races: [Days],
+  boats: [Int],
+  ratings: Ratings,
+  values: Values,
+  discards: Int,
+) -> List<Line>? {
   if discards >= races.size { return none }
   var fleet = List<List<Cell>>()
-  for boat in 0..fleet_size {
-    fleet.push(try series_cells(races, ratings, values, boat, discards))
+  for boat in boats {
+    fleet.push(try series_cells(races, boats, ratings, values, boat, discards))
   }
 
   var lines = List<Line>()
-  for boat, cells in fleet {
+  for i, cells in fleet {
     rank = 1 + fleet.count(other => compare(other, cells) < 0)
     mark = if fleet.count(other => compare(other, cells) == 0) > 1 { "=" } else { "" }
-    lines.push(Line { rank, mark, sail: sails[boat], cells })
+    lines.push(Line { rank, mark, sail: sails[boats[i]], cells })
   }
 
   lines.sorted_by(line => line.rank)
@@ -209,7 +218,7 @@ fn plural(count: Int) -> Str {
   if count == 1 { "" } else { "s" }
 }
 
-fn working(line: Line) -> List<Text> {
+fn working(line: Line, numbers: [Int]) -> List<Text> {
   var text: List<Text> = ["", "{line.sail}, rank {line.rank}{line.mark}"]
   for i, cell in line.cells {
     treatment = if cell.code == " DNE" {
@@ -220,7 +229,7 @@ fn working(line: Line) -> List<Text> {
       "counts"
     }
 
-    text.push("R{race_number(i)} {decimal(cell.tenths)} {treatment} {cell.reason}")
+    text.push("R{numbers[i]} {decimal(cell.tenths)} {treatment} {cell.reason}")
   }
 
   terms = line.cells.filter(cell => not cell.is_dropped).map(cell => decimal(cell.tenths))
@@ -229,12 +238,14 @@ fn working(line: Line) -> List<Text> {
 }
 
 // Returns all that the command prints with --explain, with single spaces.
-fn expected_output(lines: [Line], races: Int, discards: Int) -> List<Text> {
+fn expected_output(lines: [Line], numbers: [Int], discards: Int) -> List<Text> {
+  (boats, races) = (lines.size, numbers.size)
   legend = if discards == 0 { "" } else { " (in parentheses)" }
   var output: List<Text> = [
-    "{fleet_size} boats, {races} race{plural(races)}, {discards} discard{plural(discards)}{legend}",
+    "{boats} boat{plural(boats)}, {races} race{plural(races)}, "
+      + "{discards} discard{plural(discards)}{legend}",
     "",
-    "Rank Sail Name {List.filled_by(races, i => "R{race_number(i)}").join(" ")} Gross Total",
+    "Rank Sail Name {numbers.map(number => "R{number}").join(" ")} Gross Total",
   ]
   output.append(lines.map(line => table_line(line)))
 
@@ -244,7 +255,7 @@ fn expected_output(lines: [Line], races: Int, discards: Int) -> List<Text> {
   }
 
   if not notes.is_empty() { output.push("") }
-  output + notes + lines.flat_map(line => working(line))
+  output + notes + lines.flat_map(line => working(line, numbers))
 }
 
 fn is_lenient(code: Str, race: [Cell]) -> Bool {
@@ -254,12 +265,12 @@ fn is_lenient(code: Str, race: [Cell]) -> Bool {
   race.any(cell => cell.code.trim() == code and places.any(place => cell.tenths < place))
 }
 
-fn expected_warnings(lines: [Line], races: Int) -> Text {
-  by_race = List.filled_by(races, i => lines.map(line => line.cells[i]))
+fn expected_warnings(lines: [Line], numbers: [Int], label: Str = "") -> Text {
+  by_race = List.filled_by(numbers.size, i => lines.map(line => line.cells[i]))
   var warnings = ""
   for code in ["DNC", "DNF", "DSQ", "DNE"] {
     first = by_race.find_where(race => is_lenient(code, race)) else continue
-    warnings.add("regatta: warning: in race {race_number(first)}, ")
+    warnings.add("regatta: warning: {label}in race {numbers[first]}, ")
     warnings.add("{code} scores better than a boat that finished\n")
   }
 
@@ -307,6 +318,10 @@ fn write_series(races: [Days], ratings: Ratings, seed: u64) {
   write_shuffled("rulings", "race,sail,ruling,points", rulings, edit rng)
 }
 
+fn single_spaced(text: Str) -> List<Text> {
+  text.lines().map(line => line.words().list().join(" "))
+}
+
 fn check_series(races: [Days], ratings: Ratings, values: Values, discards: Int, seed: u64) {
   var penalties: List<Text> = ["-p DNF=4.5"]
   if values.dsq.tenths is some(tenths) { penalties.push("-p DSQ={decimal(tenths)}") }
@@ -315,10 +330,10 @@ fn check_series(races: [Days], ratings: Ratings, values: Values, discards: Int, 
   scenarios.run(command.main, autostart: false, () => {
     write_series(races, ratings, seed)
     result = run_command("{arguments} {penalties.join(" ")}")
-    if ranked_lines(races, ratings, values, discards) is some(lines) {
-      expect result.exit_code == 0 and result.stderr == expected_warnings(lines, races.size)
-      expect result.stdout.lines().map(line => line.words().list().join(" "))
-        == expected_output(lines, races.size, discards)
+    if ranked_lines(races, everyone, ratings, values, discards) is some(lines) {
+      numbers = List.filled_by(races.size, i => race_number(i))
+      expect result.exit_code == 0 and result.stderr == expected_warnings(lines, numbers)
+      expect single_spaced(result.stdout) == expected_output(lines, numbers, discards)
     } else {
       expect result.exit_code == 1 and result.stdout == ""
     }
@@ -377,6 +392,180 @@ test "ties of three boats match the model" (turns: Turns, discards: Discards, se
 
   check_series(races, [:scratch; 4], Values {}, discards, seed)
 }
+
+// Divisions
+
+// They're in the order in which they're listed. Any boat may have its division in lower case.
+table Class | title: Str {
+  cruisers  | "Cruisers"
+  fast      | "Fast"
+  rated     | "PY<=1100:B"
+}
+
+data Member { class: Class, is_lower_case: Bool }
+data Given { discards: Discards? = none, values: Values = Values {} }
+
+// `own` has each class's settings.
+data Club { members: [Member; 4], ratings: Ratings, general: Given, own: [Given; 3] }
+
+fn Member.spelling(self) -> Text {
+  if @is_lower_case { @class.title.lower_ascii() } else { @class.title }
+}
+
+fn Club.boats_in(self, class: Class) -> List<Int> {
+  everyone.filter(boat => @members[boat].class == class)
+}
+
+fn Club.classes(self) -> List<Class> { Class.all.filter(class => @boats_in(class).size > 0) }
+
+fn Club.label(self, class: Class) -> Text {
+  has_capitals = @boats_in(class).any(boat => not @members[boat].is_lower_case)
+  "{Member { class, is_lower_case: not has_capitals }.spelling()}: "
+}
+
+// Returns the settings that hold for the class.
+fn Club.given_to(self, class: Class) -> Given {
+  own = @own[Int(class)]
+  Given {
+    discards: own.discards else @general.discards,
+    values: Values {
+      dsq: if own.values.dsq is :not_given { @general.values.dsq } else { own.values.dsq },
+      dne: if own.values.dne is :not_given { @general.values.dne } else { own.values.dne },
+    },
+  }
+}
+
+// Of the boats that are absent, only the first has a line in the times.
+fn has_raced(days: Days, boats: [Int]) -> Bool {
+  boats.any(boat => boat == 0 or days[boat].sailed is not :absent)
+}
+
+// The command refuses these, which by_division.tests checks.
+fn without_stray_rulings(club: Club, take races: List<Days>) -> List<Days> {
+  for edit days in races {
+    for boat, member in club.members {
+      if not has_raced(days, club.boats_in(member.class)) { days[boat].ruling = :nothing }
+    }
+  }
+
+  races
+}
+
+// Returns the class's output and its warnings, or none if it can't be scored.
+fn expected_section(club: Club, class: Class, races: [Days]) -> (List<Text>, Text)? {
+  (boats, given, label) = (club.boats_in(class), club.given_to(class), club.label(class))
+  own = List.filled_by(races.size, i => i).filter(i => has_raced(races[i], boats))
+  if own.is_empty() {
+    return (["{label}{boats.size} boat{plural(boats.size)}, no races yet"], "")
+  }
+
+  discards = given.discards else 0
+  lines = try ranked_lines(own.map(i => races[i]), boats, club.ratings, given.values, discards)
+  numbers = own.map(i => race_number(i))
+  var output = expected_output(lines, numbers, discards)
+  output[0] = label + output[0]
+  (output, expected_warnings(lines, numbers, label))
+}
+
+fn Given.options(self, name: Str? = none) -> List<Text> {
+  (of_discards, of_penalty) = if name is some(own) { ("{own}=", "{own}:") } else { ("", "") }
+  var options = List<Text>()
+  if @discards is some(discards) { options.push("-d '{of_discards}{discards}'") }
+  if @values.dsq.tenths is some(tenths) { options.push("-p '{of_penalty}DSQ={decimal(tenths)}'") }
+  if @values.dne.tenths is some(tenths) { options.push("-p '{of_penalty}DNE={decimal(tenths)}'") }
+  options
+}
+
+fn run_with(options: [Text]) -> CommandResult {
+  run_command("entries times rulings --explain -p DNF=4.5 {options.join(" ")}")
+}
+
+fn run_club(club: Club, races: [Days], seed: u64) -> CommandResult {
+  write_series(races, club.ratings, seed)
+  var rng = random.new(seed)
+  entries =
+    everyone.map(boat => "{sails[boat]},{club.ratings[boat].text},{club.members[boat].spelling()}")
+  write_shuffled("entries", "sail,handicap,division", entries, edit rng)
+
+  var options = club.general.options()
+  for class in club.classes() {
+    options.append(club.own[Int(class)].options(class.title.upper_ascii()))
+  }
+
+  rng.shuffle(edit options)
+  run_with(options)
+}
+
+type ClubRaces = List<Days> where 1 <= it.size <= 8
+
+test "divisions match the model, in any order of lines and options" (
+  club: Club,
+  drawn: ClubRaces,
+  seed: u64,
+) with scenarios {
+  races = without_stray_rulings(club, drawn)
+  scenarios.run(command.main, autostart: false, () => {
+    result = run_club(club, races, seed)
+    expect run_club(club, races, seed +% 1) == result
+
+    var output = List<Text>(), warnings = ""
+    for class in club.classes() {
+      (section, own_warnings) = expected_section(club, class, races) else {
+        expect result.exit_code == 1 and result.stdout == ""
+        expect result.stderr.starts_with("regatta: {club.label(class)}")
+        return
+      }
+
+      if not output.is_empty() { output.push("") }
+      output.append(section)
+      warnings.add(own_warnings)
+    }
+
+    expect result.exit_code == 0 and result.stderr == warnings
+    expect single_spaced(result.stdout) == output
+  })
+}
+
+// Splits the files by hand, as a scorer had to, and runs the class's part with no divisions.
+fn run_alone(club: Club, class: Class, races: [Days]) -> CommandResult {
+  write_series(races, club.ratings, 0)
+  own = club.boats_in(class).map(boat => sails[boat])
+  for file in ["entries", "times", "rulings"] {
+    lines = file_lines(file)
+    kept = lines[1..].filter(line => line.split(',').any(cell => own.has(cell)))
+    write_file(file, "{lines[0]}\n{kept.join("\n")}")
+  }
+
+  run_with(club.given_to(class).options())
+}
+
+test "each division that has raced is printed once, exactly as it would be alone" (
+  club: Club,
+  races: ClubRaces,
+  has_stray_rulings: Bool,
+  seed: u64,
+) with scenarios {
+  ruled: List<Days> = if has_stray_rulings { races } else { without_stray_rulings(club, races) }
+  scenarios.run(command.main, autostart: false, () => {
+    together = run_club(club, ruled, seed)
+    var sections = List<Text>(), is_refused = ruled != without_stray_rulings(club, ruled)
+    for class in club.classes() {
+      boats = club.boats_in(class)
+      if ruled.any(days => has_raced(days, boats)) {
+        alone = run_alone(club, class, ruled)
+        if alone.exit_code != 0 { is_refused = true }
+        sections.push(club.label(class) + alone.stdout)
+      } else {
+        sections.push("{club.label(class)}{boats.size} boat{plural(boats.size)}, no races yet\n")
+      }
+    }
+
+    expect together.exit_code == if is_refused { 1 } else { 0 }
+    expect together.stdout == if is_refused { "" } else { sections.join("\n") }
+  })
+}
+
+// Mistakes
 
 // A line that's wrong wherever it stands. Race 99 has no other line, and race 5 is the first.
 table Mistake         | file: Str | text: Str {
@@ -535,7 +724,8 @@ fn is_accounted_for(ruling: Str, line: Str, races: [Days]) -> Bool {
   race = List.filled_by(races.size, i => "{race_number(i)}").find(cells[0])
     else panic("the line's race was drawn")
   boat = sails.find(cells[1]) else panic("the line's boat was entered")
-  cells[2] == ruling or race_cell(races[race], [:scratch; 4], Values {}, boat).code.trim() == ruling
+  cells[2] == ruling
+    or race_cell(races[race], everyone, [:scratch; 4], Values {}, boat).code.trim() == ruling
 }
 
 test "a ruling in an ignored column is either in the boat's score, or named in a warning" (
