@@ -1,5 +1,5 @@
 #!/bin/sh
-# Scores a series that's larger than any real one, with its lines in two orders.
+# Scores a series that's larger than any real one, with its lines in two orders, and in divisions.
 set -eu
 boats=${BOATS:-2000}
 races=${RACES:-100}
@@ -30,3 +30,25 @@ awk -v boats="$boats" -v races="$races" '
   NR > 3 && NR <= 3 + boats && $1 == NR - 3 && $2 == "S" $1 && $NF == $1 * (races - 10) { right++ }
   END { if (right != boats) { print right + 0 " of " boats " lines are right"; exit 1 } }
 ' forward
+
+# The boats are dealt out to the divisions in turn, so each is placed by the round that dealt it.
+for divisions in 1 40 "$boats"; do
+  awk -v n="$divisions" 'BEGIN { print "sail,handicap,division" } { print $0 ",D" (NR - 1) % n }' \
+    entries > entries.csv
+  "$PROGRAM" entries.csv times.csv rulings.csv --discards 10 --discards d0=0 > divided
+  awk -v boats="$boats" -v races="$races" -v n="$divisions" '
+    /^D[0-9]+: / { division = substr($1, 2) + 0; tables++ }
+    /^[0-9]/ {
+      dealt = substr($2, 2) - 1
+      counted = division == 0 ? races : races - 10
+      if (!seen[$2]++ && dealt % n == division && $1 == int(dealt / n) + 1 && $NF == $1 * counted)
+        right++
+      lines++
+    }
+    END {
+      if (right == boats && lines == boats && tables == n) exit
+      print right + 0 " of " lines + 0 " lines are right, in " tables + 0 " of " n " tables"
+      exit 1
+    }
+  ' divided
+done
