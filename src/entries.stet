@@ -55,7 +55,7 @@ pub fn fleet_from(rows: [Row]) -> Fleet {
   fleet
 }
 
-spec fn is_entry_for(row: Row, boat: Boat) -> Bool {
+pub spec fn is_entry_for(row: Row, boat: Boat) -> Bool {
   row.optional("sail") == boat.sail[..]
     and row.optional("handicap") is some(cell)
     and parse_handicap(cell) == boat.handicap

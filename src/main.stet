@@ -4,12 +4,14 @@
 import cli
 import io
 import system
-import ./divisions { Division, add_races, add_rulings, divisions_from, lines_by_division }
+import ./divisions {
+  Division, add_races, add_rulings, are_apart, divisions_from, have_same_boats, lines_by_division,
+}
 import ./entries { entry_columns }
 import ./explanation { footnotes, lenient_penalties, working }
 import ./report { standings_table }
 import ./rulings { ruling_columns }
-import ./series { Scoring }
+import ./series { Boat, Scoring }
 import ./settings { Settings, settings_from }
 import ./sheet { BadLine, Row, read_sheet }
 import ./standings { Standing, standings }
@@ -77,6 +79,9 @@ fn read_file(file: cli.File, columns: [Text]) -> List<Row> {
 
 // Returns each division's lines of the times or the rulings.
 fn read_lines(file: cli.File, columns: [Text], divisions: [Division]) -> List<List<Row>> {
+  proved require are_apart(divisions)
+  claim if succeeds { result.size == divisions.size }
+
   // All the rows of the file are sorted into these divisions.
   claim before lines_by_division(rows, among) {
     among == divisions and last read_file returned split and split == rows
@@ -92,9 +97,7 @@ fn read_divisions(options: Options) -> List<Division> {
   // A file that's refused stops the command, and the rulings are never passed over.
   claim if succeeds { divisions_from returned _ and add_races returned _ }
   claim if succeeds and options.rulings is not none { add_rulings returned _ }
-  claim if succeeds {
-    every division in result { division.fleet.boats.all_distinct(boat => boat.sail) }
-  }
+  claim if succeeds { are_apart(result) }
 
   // Each reader gets all the rows of the file that was just read.
   claim before divisions_from(rows) { last read_file returned split and split == rows }
@@ -102,6 +105,10 @@ fn read_divisions(options: Options) -> List<Division> {
   claim before add_rulings(lines, _) { last read_lines returned split and split == lines }
 
   // The divisions are those of the entries, with their races added and then the rulings applied.
+  claim before read_lines(_, _, among) {
+    last divisions_from returned made and have_same_boats(made, among)
+  }
+
   claim before add_races(_, unraced) { last divisions_from returned made and made == unraced }
   claim if succeeds and options.rulings is none {
     every add_races(_, raced) returned _ { raced == result }
@@ -133,11 +140,52 @@ fn read_divisions(options: Options) -> List<Division> {
 // A division that hasn't raced has no rows.
 data Scored { division: Division, discards: Size, rows: List<Standing> }
 
-fn score(division: Division, scoring: Scoring) -> Scored {
-  claim before standings(scored, used) { scored == division.series() and used == scoring }
-  claim if succeeds and division.races.size > 0 {
-    last standings returned rows and rows == result.rows
+// The rows are the standings of the division's own series, with its own settings.
+spec fn is_scored_alone(scored: Scored, division: Division, scoring: Scoring) -> Bool {
+  scored.division == division
+    and if division.races.is_empty() {
+      scored.rows.is_empty()
+    } else {
+      standings(division.series(), scoring) returns alone
+        and alone == scored.rows
+        and scored.discards == scoring.discards
+    }
+}
+
+fn score_all(divisions: [Division], settings: Settings) -> List<Scored> {
+  proved require are_apart(divisions)
+  claim if succeeds {
+    result.size == divisions.size and every i, division in divisions {
+      is_scored_alone(result[i], division, settings.scoring_for(division.name))
+    }
   }
+
+  // A boat in a division that has raced has one row there, and none in any other division.
+  claim if succeeds {
+    every i, division in divisions {
+      every boat in division.fleet.boats {
+        every j, scored in result {
+          scored.rows.count(row => row.boat == boat)
+            == if i == j and division.races.size > 0 { 1 } else { 0 }
+        }
+      }
+    }
+  }
+
+  divisions.map(division => score(division, settings.scoring_for(division.name)))
+}
+
+fn score(division: Division, scoring: Scoring) -> Scored {
+  claim if succeeds { is_scored_alone(result, division, scoring) }
+  claim if succeeds {
+    every boat: Boat {
+      result.rows.count(row => row.boat == boat)
+        == if division.races.size > 0 and division.fleet.boats.has(boat) { 1 } else { 0 }
+    }
+  }
+
+  // A division that hasn't raced is never refused, and no other is unless it would be alone.
+  claim fails == (division.races.size > 0 and standings(division.series(), scoring) fails)
 
   if division.races.is_empty() { return Scored { division, discards: 0, rows: [] } }
 
@@ -170,21 +218,17 @@ fn section(scored: Scored, explain: Bool) -> Text {
 
 fn run(options: Options) {
   // What's scored is what was read, and each table is made from those standings.
-  claim before score(scored, used) {
-    (last read_divisions returned divisions and divisions.has(scored))
-      and (last read_settings returned settings and settings.scoring_for(scored.name) == used)
+  claim before score_all(scored, used) {
+    (last read_divisions returned divisions and divisions == scored)
+      and (last read_settings returned settings and settings == used)
   }
 
   claim before standings_table(shown, _, _) {
-    any score(_, _) returned scored { scored.rows == shown }
+    last score_all returned results and any scored in results { scored.rows == shown }
   }
 
   // Nothing goes to standard output until every division has been read and scored.
-  claim before io.with_stdout(_) {
-    last read_divisions returned divisions
-      and every division in divisions { score(division) returned _ }
-  }
-
+  claim before io.with_stdout(_) { score_all returned _ }
   claim never uses Stdout except [io.with_stdout]
 
   settings = read_settings(options)
@@ -193,7 +237,7 @@ fn run(options: Options) {
     fail bad_command("an option names the division \"{name}\", but no boat is in it")
   }
 
-  results = divisions.map(division => score(division, settings.scoring_for(division.name)))
+  results = score_all(divisions, settings)
   for Scored { division, rows, .. } in results {
     for warning in lenient_penalties(rows, division.races) { warn(division.label(warning)) }
   }

@@ -23,7 +23,7 @@ spec fn ruled(row: Row, fleet: Fleet, races: [Race]) -> Result? {
 }
 
 // Each ruling stands in `after`, and every result that has no ruling is as it was.
-spec fn are_applied(rows: [Row], fleet: Fleet, before: [Race], after: [Race]) -> Bool {
+pub spec fn are_applied(rows: [Row], fleet: Fleet, before: [Race], after: [Race]) -> Bool {
   after.size == before.size
     and (every at, race in after {
       race.number == before[at].number and race.results.size == before[at].results.size

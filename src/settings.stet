@@ -76,9 +76,25 @@ pub fn Settings.unknown_name(self, divisions: [Text]) -> Text? {
 
 // A division's own settings replace the general ones, each by itself.
 pub fn Settings.scoring_for(self, division: Str?) -> Scoring {
+  // It has the division's own settings, and the general ones where it has none, and nothing else.
+  claim result.discards == (@discards.get(scope_of(division)) else @discards.get(none) else 0)
+  claim every code: Code {
+    result.penalties.get(code)
+      == (@penalties.get((scope_of(division), code)) else @penalties.get((none, code)))
+  }
+
   own = scope_of(division)
   var penalties = Map<Code, Points>()
-  for code in Code.all {
+  for at, code in Code.all {
+    invariant every done: Code {
+      penalties.get(done)
+        == if Int(done) < at {
+          @penalties.get((own, done)) else @penalties.get((none, done))
+        } else {
+          none
+        }
+    }
+
     penalties[code] = @penalties.get((own, code)) else @penalties.get((none, code)) else continue
   }
 
