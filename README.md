@@ -22,6 +22,7 @@ Build it with `stet build`, which writes tmp/main, and try it:
 |-|-|
 | `-d`, `--discards N` | How many worst scores each boat drops. It's 0 by default, and has to be fewer than the races. |
 | `-p`, `--penalty CODE=POINTS` | A penalty's value, as in `-p DNF=8 -p DSQ=10`. By default each is the number of entries plus 1, but DNE takes the value for DSQ unless it has its own. |
+| `-d NAME=N`, `-p NAME:CODE=POINTS` | The same for one [division](#divisions), in place of the general number or value. |
 | `-e`, `--explain` | Adds each boat's working: its times, places, discards and the sum of its total. |
 
 It exits with 1 for a mistake in a file, which it names by line, or a series that can't be scored.
@@ -33,10 +34,10 @@ Read any warnings on standard error before you publish: one may name a ruling th
 They're CSV in UTF-8, with a heading line. Lines and columns can be in any order, other columns are
 ignored, and case doesn't matter in headings, sail numbers or codes. example/ has one of each.
 
-**Entries** has `sail`, `handicap` and, if you like, `name`. The handicap is a factor that multiplies
-the elapsed time, such as 0.953. It has to be above 0 and below 10, or the entries are refused. For
-a Portsmouth number, enter 1000 divided by it, rounded to at most 6 decimals. For a US Portsmouth
-number, enter 100 divided by it.
+**Entries** has `sail`, `handicap` and, if you like, `name` and `division`. The handicap is a
+factor that multiplies the elapsed time, such as 0.953. It has to be above 0 and below 10, or the
+entries are refused. For a Portsmouth number, enter 1000 divided by it, rounded to at most 6
+decimals. For a US Portsmouth number, enter 100 divided by it.
 
 **Times** has `race` (a number), `sail`, and either `elapsed` or `start` and `finish`. Times are
 H:MM:SS, and 1:10 the next morning is 25:10:00. In place of an elapsed time or a finish, you can
@@ -51,6 +52,43 @@ A boat can have one ruling in each race.
 | DNE | The same, but the score can't be discarded. | Blank, or this ruling's own value |
 | SCP | Points are added to the boat's place. No other boat moves. | The points to add |
 | RDG | Redress: the average of the boat's other races. No other boat moves. | Blank |
+
+## Divisions
+
+To score several divisions from one set of files, give the entries a `division` column. Once any
+boat names a division, every boat has to. A name is any text, and case doesn't matter in it. A sail
+number is still entered only once.
+
+    $ tmp/main example/divisions/entries.csv example/divisions/times.csv -d Fast=1
+    Cruisers: 2 boats, 2 races, 0 discards
+
+    Rank  Sail    Name        R1  R3     Gross  Total
+    1     GBR 12  Tern        1   1          2      2
+    2     IRL 8   Shearwater  2   3 DNC      5      5
+
+    Fast: 3 boats, 3 races, 1 discard (in parentheses)
+
+    Rank  Sail  Name   R1   R2       R3   Gross  Total
+    1     1402  Zip    (2)  1        1        4      2
+    2     977   Flash  1    2        (3)      6      3
+    3     215   Dart   3    (4 DNF)  2        9      5
+
+    Juniors: 1 boat, no races yet
+
+Each division is a series of its own, with its own places, ties, redress, discards and ranks. Its
+default penalty is its own entries plus 1. Its races are those in which one of its boats has a line
+in the times, so the cruisers above have no race 2, and no DNC for it. A ruling for a race that the
+boat's division didn't have is refused.
+
+The times and the rulings need no `division` column. If they have one, each cell has to be blank or
+name the boat's own division.
+
+`-d N` and `-p CODE=POINTS` apply to every division. `-d NAME=N` and `-p NAME:CODE=POINTS` replace
+them for one, whatever their order, as in `-d 1 -d Cruisers=0 -p 'PY<=1100:DNF=8'`. A division's
+value for DSQ carries over to DNE only if neither it nor the general options give one for DNE.
+Naming a division that no boat is in, or giving the same setting twice, exits with 2.
+
+Divisions are listed by name. If any can't be scored, the message names it, and none is printed.
 
 ## The scoring
 
@@ -87,7 +125,8 @@ A boat can have one ruling in each race.
 - Listing the boats in another order changes no row, nor the order of the rows, nor whether the
   series can be scored.
 
-**Proved of the files,** once they've been split into lines and cells, if they're accepted:
+**Proved of the files,** once they've been split into lines and cells, if they're accepted. With
+divisions, this is about each division's own lines:
 
 - Each entry is one boat, with that line's sail number and handicap, and no two share a sail number.
 - No entry has a handicap of 10 or more, and no series with one is scored.
@@ -97,9 +136,19 @@ A boat can have one ruling in each race.
   result changes.
 - No two lines of the times, or of the rulings, are about the same boat in the same race.
 
-It's also proved that the series which is scored is the one that was made from those lines, with the
-rulings applied, and that no standings are printed unless every file that was named has been
-accepted, and the series scored.
+**Proved of divisions,** if the files are accepted:
+
+- Each entry's boat is in the division that its line names, and no sail number is in two divisions.
+- A division gets all the lines of the times and the rulings that are about its boats, and no
+  others. Every line goes to some division.
+- Its boats, its races and its standings are what those lines give alone, with its own settings
+  where it has them, and otherwise the general ones.
+- A boat in a division that has raced has exactly one row there, and none in any other division.
+- Scoring a division is refused only if it has raced, and would be refused alone.
+
+It's also proved that the divisions which are scored are those that were made from the files' lines,
+with the rulings applied, and that no standings are printed unless every file that was named has
+been accepted, and every division scored.
 
 **Only tested:**
 
@@ -108,14 +157,19 @@ accepted, and the series scored.
   or a warning, and that one wrong or repeated line stops the command. Damaged files that are
   accepted are compared with a plain reader. Drawn handicaps check that those below 10 are accepted,
   and that a larger one is refused by its line.
-- The options, the exit codes, and which file is read as the entries, the times or the rulings.
+- That a blank division in the entries, or a wrong one in the other files, is refused.
+- What an option's text means and which division it names, the exit codes, and which file is read
+  as the entries, the times or the rulings.
 - All the printed text. The table, the footnotes and the working are compared, apart from spacing,
   with a separate plain model on drawn series of four boats. So are the warnings for lenient
   penalties, and for rulings in ignored columns.
+- That each division is printed once, in order and with the right spelling. Drawn divisions are
+  compared with the model, and byte for byte with a run of each one's own lines and settings.
 - That shuffling the files' lines changes nothing, from end to end. The proof about order starts
   from the series that was read.
-- Size: 2,000 boats over 100 races are scored correctly. No test times that, but by hand it takes
-  under a second. The time grows with the square of the fleet, to 3 seconds for 8,000 boats.
+- Size: 2,000 boats over 100 races are scored correctly, with no divisions and in 1, 40 or 2,000.
+  No test times that, but by hand each takes under a second. The time grows with the square of the
+  largest division, to 3 seconds for 8,000 boats.
 
 **Checked at run time:** indexes, the overflow of sums, and that each race has a result for every
 boat. The proofs are about runs that these checks don't stop.
