@@ -444,7 +444,10 @@ fn has_raced(days: Days, boats: [Int]) -> Bool {
 fn without_stray_rulings(club: Club, take races: List<Days>) -> List<Days> {
   for edit days in races {
     for boat, member in club.members {
-      if not has_raced(days, club.boats_in(member.class)) { days[boat].ruling = :nothing }
+      is_written = days[boat].effective_ruling() is not :nothing
+      if is_written and not has_raced(days, club.boats_in(member.class)) {
+        days[boat].ruling = :nothing
+      }
     }
   }
 
@@ -505,14 +508,16 @@ test "divisions match the model, in any order of lines and options" (
 ) with scenarios {
   races = without_stray_rulings(club, drawn)
   scenarios.run(command.main, autostart: false, () => {
-    result = run_club(club, races, seed)
-    expect run_club(club, races, seed +% 1) == result
-
+    (result, reordered) = (run_club(club, races, seed), run_club(club, races, seed +% 1))
     var output = List<Text>(), warnings = ""
     for class in club.classes() {
       (section, own_warnings) = expected_section(club, class, races) else {
-        expect result.exit_code == 1 and result.stdout == ""
-        expect result.stderr.starts_with("regatta: {club.label(class)}")
+        // Of several boats that have only redress, the message names the first that was entered.
+        for refused in [result, reordered] {
+          expect refused.exit_code == 1 and refused.stdout == ""
+          expect refused.stderr.starts_with("regatta: {club.label(class)}")
+        }
+
         return
       }
 
@@ -523,6 +528,7 @@ test "divisions match the model, in any order of lines and options" (
 
     expect result.exit_code == 0 and result.stderr == warnings
     expect single_spaced(result.stdout) == output
+    expect reordered == result
   })
 }
 
