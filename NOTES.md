@@ -2,8 +2,8 @@
 
 ## Open questions
 
-- Should a times file with no lines be accepted when the entries have divisions? It's refused, as it
-  is without them. So "no races yet" is only printed once some other division has raced.
+- Where does the footnote for a boat's average go among those for its redress with points? They go
+  by race, but one footnote covers all of the boat's averaged races. It's put at the first of them.
 
 ## Rules that must always hold
 
@@ -11,8 +11,8 @@
    corrected time take the same points.
 2. A boat drops its worst scores, and no more of them than the scorer allows. A non-excludable
    disqualification is never dropped: the worst eligible score goes in its place.
-3. Redress is the average of the boat's other races, before discards, and never includes another
-   redress award.
+3. Redress with blank points is the average of the boat's other races, before discards, and never
+   includes another redress award, even one with points.
 4. A boat's total is the sum of the scores that it counts, and the lowest total wins. A tie goes to
    the better counted scores, best to worst, and then to all scores from the last race backward.
 5. The order of the lines in the files never changes the standings.
@@ -25,6 +25,9 @@
 9. Apart from its name, a division that has raced gets exactly the standings that its own lines and
    settings would give if they were run alone. Nothing about another division changes them.
 10. When standings are printed, every boat in a division that has raced is in exactly one table.
+11. A boat whose redress has points scores exactly those points in that race, and no other boat's
+    score changes.
+12. Redress with points changes nothing that's printed for a series that has no such ruling.
 
 ## Other rules
 
@@ -32,6 +35,8 @@
 - A series' races are those in which one of its boats has a line in the times, even a DNC. They're
   in the order of their numbers, which may have gaps. To abandon a race, take out its lines. A race
   that nobody finished is still scored.
+- A times file with no lines is refused, with or without divisions. So "no races yet" is only
+  printed once some other division has raced.
 - Two spellings name the same division if they differ only in case, in spaces at their ends, or in
   how an accented letter was typed, as with sail numbers. The one that's first as text is shown.
 - Divisions are listed by their names in lower case, as text, so `Class 10` is before `Class 2`.
@@ -56,8 +61,12 @@
   code that's further into a note gets no warning. The `division` column is an ignored one only if
   the entries name no division.
 - Neither of those two warnings stops the command: the standings are still printed.
-- Redress replaces the boat's score even if its own finish was better, and can be discarded.
-- Redress with no other race to average is refused, and the message names the boat.
+- Redress of either form replaces the boat's score even if its own finish was better, and can be
+  discarded. It never gets the warning about a lenient penalty.
+- Redress with blank points is refused if the boat has redress, of either form, in every race, and
+  the message names the boat. Redress with points needs no other race.
+- Each redress with points has a footnote, and a boat's averaged races share one. They're in the
+  order of the table and then by race, before the footnotes for ties.
 - Penalty scores count toward a redress average, even a DNE or a DNC.
 - SCP is refused for a boat with no time. Its score isn't capped at a DNF's.
 - Only a value for DSQ carries over, and only to DNE, whether it's high or low. A value for DNE
@@ -69,5 +78,6 @@
 - Boats that are level after both tie breaks share the rank. They're listed by sail number, as text,
   and the ranks that they cover are skipped.
 - A handicap is above 0 and below 10, with up to 6 decimals, even for a boat that never raced. A
-  penalty is above 0 and up to 1,000,000, with up to 1 decimal. A time has whole seconds and is
-  under 100,000 hours. Anything else is refused, and never rounded or converted.
+  penalty, or any ruling's points, is above 0 and up to 1,000,000, with up to 1 decimal. A time has
+  whole seconds and is under 100,000 hours. Anything else is refused, and never rounded or
+  converted.
