@@ -21,7 +21,7 @@ pub fn footnotes(rows: [Standing]) -> Text {
 }
 
 fn redress_note(row: Standing) -> Text? {
-  if not row.outcomes.has(:redress) { return none }
+  if not row.outcomes.has(:redress(none)) { return none }
   average = row.card.average
   others = average.races.with_noun("other race", "other races")
   "{row.boat.sail}'s redress is the average of {others}, before discards: "
@@ -95,7 +95,8 @@ fn reason_for(outcome: Outcome, boat: Boat) -> Text {
       reason
     }
     :penalized(code, _) => "{code.label()}, {code.meaning}"
-    :redress => "RDG, the average of the races without redress"
+    :redress(some(_)) => "RDG, set by its ruling"
+    :redress(none) => "RDG, the average of the races without redress"
   }
 }
 

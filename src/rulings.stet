@@ -89,8 +89,8 @@ spec fn is_ruling(row: Row, sailed: Result, changed: Result) -> Bool {
   if given is none and row.optional("points") is not none { return false }
   match changed {
     :penalized(code, points) => parse_code(word) == code and points == given
-    :redress(elapsed) =>
-      word.upper_ascii() == "RDG" and given is none and elapsed == sailed.elapsed()
+    :redress(elapsed, points) =>
+      word.upper_ascii() == "RDG" and points == given and elapsed == sailed.elapsed()
     :finished(elapsed, added) =>
       word.upper_ascii() == "SCP" and given == added and sailed.elapsed() == elapsed
   }
@@ -104,10 +104,7 @@ fn ruled_result(row: Row, sailed: Result) -> Result {
   if parse_code(ruling) is some(code) { return :penalized(code, points) }
 
   match ruling.upper_ascii() {
-    "RDG" => {
-      if points is not none { fail row.problem("RDG is an average, so it takes no points") }
-      :redress(sailed.elapsed())
-    }
+    "RDG" => :redress(sailed.elapsed(), points)
     "SCP" => {
       added = points else fail row.problem("SCP needs the points to add")
       elapsed =

@@ -15,8 +15,13 @@ test "a ruling replaces what the times say" {
 }
 
 test "a boat keeps its time with redress or a scoring penalty" {
-  expect results_after("1,A,RDG,\n1,B,rdg,\n") == [:redress(60), :redress(none)]
+  expect results_after("1,A,RDG,\n1,B,rdg,\n") == [:redress(60, none), :redress(none, none)]
   expect results_after("1,A,SCP,2\n")[0] == :finished(60, 2)
+}
+
+test "redress can have points, from the least to the most that any ruling can" {
+  expect results_after("1,A,RDG,0.1\n1,B,rdg,1000000\n")
+    == [:redress(60, 0.1), :redress(none, 1_000_000)]
 }
 
 test "a second ruling is refused, whichever comes first" {
@@ -33,7 +38,11 @@ test "a ruling that can't be applied is refused" {
     "1,A,,",
     "1,A,DQ,",
     "1,A,DSQ,0",
-    "1,A,RDG,3",
+    "1,A,RDG,0",
+    "1,A,RDG,-1",
+    "1,A,RDG,2.25",
+    "1,A,RDG,1000000.1",
+    "1,A,RDG,2nd",
     "1,A,SCP,",
     "1,B,SCP,2",
   )

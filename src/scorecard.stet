@@ -1,8 +1,8 @@
 // One boat's scores across the series, from the first race to the last.
 import ./points { Points }
 
-// What a boat earned in one race. The value of redress depends on its other races.
-pub type Award = excludable(Points) | non_excludable(Points) | redress
+// What a boat earned in one race. Redress with no points is the average of its other races.
+pub type Award = excludable(Points) | non_excludable(Points) | redress(Points?)
 
 pub data Score { points: Points, is_excludable: Bool, is_discarded: Bool = false }
 
@@ -18,7 +18,7 @@ pub type Scorecard {
     == @scores.sum(score => if score.is_discarded { 0 } else { score.points.units })
   claim only_worst_are_discarded(@scores)
 
-// The boat has redress in every race.
+// The boat needs an average, but has redress in every race.
 pub data NothingToAverage {}
 
 // The card has a score for each award, and the right ones are discarded.
@@ -27,32 +27,33 @@ pub spec fn is_card_of(card: Scorecard, awards: [Award], discards: Int) -> Bool 
     and has_right_discards(card.scores, discards)
     and earliest_are_discarded(card.scores)
     and card.average.sum.units == earned_tenths(awards)
-    and card.average.races == awards.count(award => award is not :redress)
+    and card.average.races == awards.count(award => award is not :redress(_))
     and every i, score in card.scores {
       match awards[i] {
         :excludable(points) => score.is_excludable and score.points == points
         :non_excludable(points) =>
           not score.is_excludable and not score.is_discarded and score.points == points
-        :redress => score.is_excludable and is_average_of(awards, score.points)
+        :redress(some(points)) => score.is_excludable and score.points == points
+        :redress(none) => score.is_excludable and is_average_of(awards, score.points)
       }
     }
 }
 
 pub fn Scorecard.new(awards: [Award], discards: Size) -> Scorecard {
-  claim fails == (awards.size > 0 and every award in awards { award is :redress })
+  claim fails == (awards.has(:redress(none)) and every award in awards { award is :redress(_) })
   claim if succeeds { is_card_of(result, awards, discards) }
 
   average = Average {
-    sum: awards.sum(award => award.own_points()),
-    races: awards.count(award => award is not :redress),
+    sum: awards.sum(award => award.averaged_points()),
+    races: awards.count(award => award is not :redress(_)),
   }
 
-  if average.races == 0 and not awards.is_empty() { fail NothingToAverage {} }
+  if average.races == 0 and awards.has(:redress(none)) { fail NothingToAverage {} }
 
   var scores = awards.map(award => match award {
     :excludable(points) => Score { points, is_excludable: true }
     :non_excludable(points) => Score { points, is_excludable: false }
-    :redress => Score { points: average.points(), is_excludable: true }
+    :redress(points) => Score { points: points else average.points(), is_excludable: true }
   })
 
   discard_worst(edit scores, discards)
@@ -63,10 +64,11 @@ pub fn Scorecard.new(awards: [Award], discards: Size) -> Scorecard {
 
 // Redress
 
-fn Award.own_points(self) -> Points {
+// Redress is never part of an average, even if its ruling gave it points.
+fn Award.averaged_points(self) -> Points {
   match self {
     :excludable(points) | :non_excludable(points) => points
-    :redress => 0
+    :redress(_) => 0
   }
 }
 
@@ -78,14 +80,14 @@ pub fn Average.points(self) -> Points {
 
 // `points` is the average of the awards that aren't redress, to the nearest tenth. 0.05 rounds up.
 pub spec fn is_average_of(awards: [Award], points: Points) -> Bool {
-  races = awards.count(award => award is not :redress)
+  races = awards.count(award => award is not :redress(_))
   -races < 2 * (points.units * races - earned_tenths(awards)) <= races
 }
 
 pub spec fn earned_tenths(awards: [Award]) -> Int {
   awards.sum(award => match award {
     :excludable(earned) | :non_excludable(earned) => earned.units
-    :redress => 0
+    :redress(_) => 0
   })
 }
 

@@ -24,28 +24,39 @@ test "the worst eligible score is dropped in place of a non-excludable one" {
 fn points_of(card: Scorecard) -> List<Points> { card.scores.map(score => score.points) }
 
 test "redress is averaged before discards" {
-  card = Scorecard([:excludable(1), :redress, :excludable(9), :excludable(2)], 1)
+  card = Scorecard([:excludable(1), :redress(none), :excludable(9), :excludable(2)], 1)
   expect points_of(card) == [1.0, 4.0, 9.0, 2.0]
   expect card.total == 7
 }
 
 test "one redress award isn't part of another's average" {
-  card = Scorecard([:redress, :excludable(1), :redress, :non_excludable(6)], 0)
+  card = Scorecard([:redress(none), :excludable(1), :redress(none), :non_excludable(6)], 0)
   expect points_of(card) == [3.5, 1.0, 3.5, 6.0]
 }
 
 test "an average is rounded to the nearest tenth, and 0.05 goes up" {
-  expect Scorecard([:redress, :excludable(1), :excludable(1.5)], 0).scores[0].points == 1.3
+  expect Scorecard([:redress(none), :excludable(1), :excludable(1.5)], 0).scores[0].points == 1.3
   expect Average { sum: 4, races: 3 }.points() == 1.3
   expect Average { sum: 5, races: 3 }.points() == 1.7
 }
 
 test "redress can be discarded" {
-  card = Scorecard([:excludable(1), :redress, :non_excludable(9)], 1)
+  card = Scorecard([:excludable(1), :redress(none), :non_excludable(9)], 1)
   expect card.scores[1].is_discarded
   expect card.total == 10
 }
 
-test "redress needs another race" {
-  expect Scorecard([:redress, :redress], 0) fails NothingToAverage {}
+test "an average needs another race" {
+  expect Scorecard([:redress(none), :redress(none)], 0) fails NothingToAverage {}
+}
+
+test "redress with points scores them, can be discarded, and isn't part of an average" {
+  card = Scorecard([:redress(9), :excludable(1), :redress(none), :excludable(2)], 1)
+  expect points_of(card) == [9.0, 1.0, 1.5, 2.0]
+  expect card.total == 4.5
+}
+
+test "redress with points needs no other race, and gives an average none" {
+  expect Scorecard([:redress(2), :redress(3.5)], 0).total == 5.5
+  expect Scorecard([:redress(2), :redress(none)], 0) fails NothingToAverage {}
 }

@@ -22,11 +22,12 @@ pub fn Code.label(self) -> Text { @name.upper_ascii() }
 
 pub fn parse_code(text: Str) -> Code? { Code.from_name(text.lower_ascii()) }
 
-// What one boat did in one race, after any ruling. A penalty has points if its ruling gave some.
+// What one boat did in one race, after any ruling. A penalty or redress has points if its ruling
+// gave some.
 pub type Result =
   | finished(elapsed: Elapsed, added: Points)
   | penalized(code: Code, points: Points?)
-  | redress(elapsed: Elapsed?)
+  | redress(elapsed: Elapsed?, points: Points?)
 
 // Returns the time with which the boat takes a place. A boat with redress still takes its place, so
 // that redress changes no other boat's score.
@@ -34,7 +35,7 @@ pub fn Result.elapsed(self) -> Elapsed? {
   match self {
     :finished(elapsed, _) => elapsed
     :penalized(_, _) => none
-    :redress(elapsed) => elapsed
+    :redress(elapsed, _) => elapsed
   }
 }
 

@@ -9,11 +9,11 @@ import ./series { Boat, Code, Race, Result, Scoring, Series }
 
 pub data Finish { elapsed: Elapsed, corrected: Int, place: Place }
 
-// How one boat was scored in one race.
+// How one boat was scored in one race. Redress with no points is an average.
 pub type Outcome =
   | placed(finish: Finish, added: Points)
   | penalized(code: Code, points: Points)
-  | redress
+  | redress(points: Points?)
 
 // `outcomes` and the card's scores are in the order of the races.
 pub data Standing { rank: Place, boat: Boat, outcomes: List<Outcome>, card: Scorecard }
@@ -24,7 +24,7 @@ pub type Unscorable = too_many_discards(discards: Int, races: Int) | nothing_to_
 pub fn standings(series: Series, scoring: Scoring) -> List<Standing> {
   claim fails
     == (scoring.discards >= series.races.size
-      or any entry in 0..series.boats.size { has_only_redress(series, entry) })
+      or any entry in 0..series.boats.size { has_nothing_to_average(series, entry) })
 
   // There's one row for each boat, and it has that boat's own scores.
   claim if succeeds { is_permutation(result.map(row => row.boat), series.boats) }
@@ -73,8 +73,10 @@ pub fn standings(series: Series, scoring: Scoring) -> List<Standing> {
   rows
 }
 
-spec fn has_only_redress(series: Series, entry: Int) -> Bool {
-  every race in series.races { race.results.get(entry) is some(:redress(_)) }
+// The boat needs an average, but has redress in every race.
+spec fn has_nothing_to_average(series: Series, entry: Int) -> Bool {
+  (any race in series.races { race.results.get(entry) is some(:redress(_, none)) })
+    and every race in series.races { race.results.get(entry) is some(:redress(_, _)) }
 }
 
 // The row shows the boat at position `entry`, its own outcome in each race, and the card for those.
@@ -113,7 +115,7 @@ spec fn is_in_rank_order(rows: [Standing]) -> Bool {
 // Returns a row for every boat, in the order of the series' boats.
 fn rows_as_entered(series: Series, scoring: Scoring) -> List<Standing> {
   proved require series.races.size > 0
-  claim fails == any entry in 0..series.boats.size { has_only_redress(series, entry) }
+  claim fails == any entry in 0..series.boats.size { has_nothing_to_average(series, entry) }
   claim if succeeds { result.size == series.boats.size }
   claim if succeeds {
     every entry, row in result { is_row_of(row, entry, series, scoring) }
@@ -127,7 +129,7 @@ fn rows_as_entered(series: Series, scoring: Scoring) -> List<Standing> {
   var cards = List<Scorecard>()
   for i, boat in series.boats {
     invariant cards.size == i
-    invariant every entry in 0..i { not has_only_redress(series, entry) }
+    invariant every entry in 0..i { not has_nothing_to_average(series, entry) }
     invariant every entry, card in cards {
       is_card_of(card, by_race.map(outcomes => outcomes[entry].award()), scoring.discards)
     }
@@ -210,8 +212,8 @@ spec fn has_plain_penalty(series: Series, entry: Int, r: Int, code: Code) -> Boo
 // The corrected time with which a boat takes a place. A penalized boat takes none.
 spec fn racing_time(boat: Boat, sailed: Result) -> Int? {
   match sailed {
-    :finished(elapsed, _) | :redress(some(elapsed)) => corrected_time(elapsed, boat.handicap)
-    :penalized(_, _) | :redress(none) => none
+    :finished(elapsed, _) | :redress(some(elapsed), _) => corrected_time(elapsed, boat.handicap)
+    :penalized(_, _) | :redress(none, _) => none
   }
 }
 
@@ -231,6 +233,7 @@ spec fn is_finish_of(finish: Finish, elapsed: Elapsed, boat: Boat, times: [Int?]
 
 // A penalty's value comes from its ruling, or else from the scorer, or else is the entries plus 1.
 // Only a DNE can take the value that the scorer gave another code, and only the one for DSQ.
+// Redress has its ruling's points, if there are any.
 spec fn is_outcome_of(
   outcome: Outcome,
   boat: Boat,
@@ -253,7 +256,7 @@ spec fn is_outcome_of(
         } else {
           10 * (times.size + 1)
         }
-    :redress(_) => outcome is :redress
+    :redress(_, ruled) => outcome == :redress(ruled)
   }
 }
 
@@ -270,7 +273,7 @@ fn score_race(race: Race, boats: [Boat], scoring: Scoring) -> List<Outcome> {
     :finished(_, added) => Outcome.placed(finishes[i] else panic("a finisher has a place"), added)
     :penalized(code, points) =>
       Outcome.penalized(code, points else scoring.penalty(code, boats.size))
-    :redress(_) => Outcome.redress
+    :redress(_, points) => Outcome.redress(points)
   })
 }
 
@@ -327,7 +330,7 @@ fn place_finishers(race: Race, boats: [Boat]) -> List<Finish?> {
 }
 
 // A finisher earns the middle of the places that it shares, plus what was added. A penalty earns
-// its value, and only a DNE has to count. Redress, and nothing else, is left to be averaged.
+// its value, and only a DNE has to count. Redress, and nothing else, is left out of an average.
 spec fn is_award_for(award: Award, outcome: Outcome) -> Bool {
   match outcome {
     :placed(finish, added) => {
@@ -337,7 +340,7 @@ spec fn is_award_for(award: Award, outcome: Outcome) -> Bool {
     }
     :penalized(:dne, points) => award == :non_excludable(points)
     :penalized(_, points) => award == :excludable(points)
-    :redress => award is :redress
+    :redress(points) => award == :redress(points)
   }
 }
 
@@ -349,6 +352,6 @@ fn Outcome.award(self) -> Award {
     :placed(finish, added) => :excludable(finish.place.points() + added)
     :penalized(:dne, points) => :non_excludable(points)
     :penalized(_, points) => :excludable(points)
-    :redress => :redress
+    :redress(points) => :redress(points)
   }
 }

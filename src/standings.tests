@@ -34,8 +34,12 @@ test "a penalty's points come from its ruling, or else the scorer, or else the e
 
 test "added points and redress change no other boat's score" {
   expect totals([[:finished(100, 2.5), timed(110), timed(300)]]) == "B 2.0, C 3.0, A 3.5"
-  expect totals([[:redress(100), timed(110), timed(300)], [timed(200), timed(110), timed(300)]])
-    == "B 3.0, C 5.0, A 6.0"
+  expect totals([
+    [:redress(100, none), timed(110), timed(300)],
+    [timed(200), timed(110), timed(300)],
+  ]) == "B 3.0, C 5.0, A 6.0"
+  expect totals([[:redress(100, 2.5), timed(110), timed(300)]]) == "B 2.0, A 2.5, C 3.0"
+  expect totals([[:redress(none, 2.5), timed(110), timed(300)]]) == "B 1.0, C 2.0, A 2.5"
 }
 
 test "a DSQ can be discarded, and a DNE can't" {
@@ -51,5 +55,5 @@ test "a series that can't be scored is refused" {
     1,
     1,
   )
-  expect totals([[timed(1), :redress(none), timed(3)]]) fails :nothing_to_average("B")
+  expect totals([[timed(1), :redress(none, none), timed(3)]]) fails :nothing_to_average("B")
 }

@@ -144,7 +144,7 @@ spec fn says(cell: Str, start: Int?, sailed: Result) -> Bool {
       added == 0 and start is some(from) and parse_time(cell) == from + elapsed
     :penalized(code, points) =>
       points is none and code.is_from_race_officer and parse_code(cell) == code
-    :redress(_) => false
+    :redress(_, _) => false
   }
 }
 

@@ -58,6 +58,6 @@ fn ruling_in(scored: Result) -> Text? {
   match scored {
     :finished(_, added) => if added > 0 { "SCP" } else { none }
     :penalized(code, _) => code.label()
-    :redress(_) => "RDG"
+    :redress(_, _) => "RDG"
   }
 }

@@ -58,7 +58,7 @@ pub proof fn entry_order_causes_no_refusal(
   claim if standings(listed, scoring) returns _ { not (standings(relisted, scoring) fails) }
 
   prove every at, from in order {
-    if has_only_redress(relisted, at) { has_only_redress(listed, from) }
+    if has_nothing_to_average(relisted, at) { has_nothing_to_average(listed, from) }
   }
 }
 
