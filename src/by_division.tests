@@ -101,6 +101,12 @@ test "each division has its own races and working, and one with no races has one
   expect score(entries, times, options: "-d 1 -e") == CommandResult { stdout }
 }
 
+test "a times file with no lines is refused, even with divisions" with scenarios {
+  result = score("C1,1,Cruisers\nC2,1,Cruisers\nF1,1,Fast\nF2,1,Fast\n", "")
+  expect result.exit_code == 1 and result.stdout == ""
+  expect result.stderr.starts_with("regatta: times: ")
+}
+
 test "a boat with no division is refused, if another has one" with scenarios {
   expect score("C1,1,Cruisers\nC2,1,\nF1,1,Fast\n", "1,C1,1:30:00\n1,F1,0:40:00\n")
     == refusal(1, "entries: line 3: the division is blank")
@@ -196,6 +202,28 @@ test "a division has its own discards, redress and ties" with scenarios {
     """
   options = each("-d cruisers=0 -d 1", "-d 1 --discards=CRUISERS=0", "-d Fast=1")
   expect score(club_entries, club_times, "3,C1,RDG,\n", options) == CommandResult { stdout }
+}
+
+test "redress with points has its footnote in its own division" with scenarios {
+  entries = "C1,1,Cruisers\nC2,1,Cruisers\nF1,1,Fast\nF2,1,Fast\n"
+  times = "1,C1,1:30:00\n1,C2,DNS\n1,F1,0:40:00\n1,F2,0:41:00\n"
+  stdout = """
+    Cruisers: 2 boats, 1 race, 0 discards
+
+    Rank  Sail  Name  R1       Gross  Total
+    1     C1          1            1      1
+    2     C2          1.5 RDG    1.5    1.5
+
+    C2's redress in race 1 was set at 1.5 by its ruling.
+
+    Fast: 2 boats, 1 race, 0 discards
+
+    Rank  Sail  Name  R1  Gross  Total
+    1     F1          1       1      1
+    2     F2          2       2      2
+
+    """
+  expect score(entries, times, "1,C2,RDG,1.5\n") == CommandResult { stdout }
 }
 
 test "a division has its own penalty values, even with = in its name" with scenarios {

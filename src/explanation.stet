@@ -9,9 +9,9 @@ import ./scorecard { Score }
 import ./series { Boat, Code, Race }
 import ./standings { Outcome, Standing }
 
-// Returns a line for each boat with redress, and for each tie. They follow the table.
-pub fn footnotes(rows: [Standing]) -> Text {
-  var notes = rows.filter_map(row => redress_note(row))
+// Returns the lines about each boat's redress, and then one for each tie. They follow the table.
+pub fn footnotes(rows: [Standing], races: [Race]) -> Text {
+  var notes = rows.flat_map(row => redress_notes(row, races))
   for i in 1..rows.size {
     if rows[i - 1].card.total == rows[i].card.total { notes.push(tie_note(rows[i - 1], rows[i])) }
   }
@@ -20,8 +20,26 @@ pub fn footnotes(rows: [Standing]) -> Text {
   "\n{notes.map(note => printf.replace_control_chars(note)).join("\n")}\n"
 }
 
-fn redress_note(row: Standing) -> Text? {
-  if not row.outcomes.has(:redress(none)) { return none }
+// They're in the order of the races. The averaged races share one note, at the first of them.
+fn redress_notes(row: Standing, races: [Race]) -> List<Text> {
+  first_averaged = row.outcomes.find(:redress(none))
+  var notes = List<Text>()
+  for i, outcome in row.outcomes {
+    if outcome is :redress(some(points)) {
+      notes.push(set_points_note(row.boat, races[i], points))
+    } else if first_averaged == i {
+      notes.push(average_note(row))
+    }
+  }
+
+  notes
+}
+
+fn set_points_note(boat: Boat, race: Race, points: Points) -> Text {
+  "{boat.sail}'s redress in race {race.number} was set at {show_points(points)} by its ruling."
+}
+
+fn average_note(row: Standing) -> Text {
   average = row.card.average
   others = average.races.with_noun("other race", "other races")
   "{row.boat.sail}'s redress is the average of {others}, before discards: "

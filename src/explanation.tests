@@ -3,23 +3,23 @@ import ./series { Result, Scoring, Series }
 import ./standings { standings }
 
 // The boats are B and A, in that order, and have the same handicap.
-fn two_boats(times: Str) -> List<Standing> {
+fn two_boat_notes(times: Str) -> Text {
   fleet = read_entries("sail,handicap\nB,1\nA,1\n")
   races = read_times("race,sail,elapsed\n{times}", fleet)
-  standings(Series { boats: fleet.boats, races }, Scoring {})
+  footnotes(standings(Series { boats: fleet.boats, races }, Scoring {}), races)
 }
 
 test "a series with no tie and no redress has no footnotes" {
-  expect footnotes(two_boats("1,A,1:00:00\n")) == ""
+  expect two_boat_notes("1,A,1:00:00\n") == ""
 }
 
 test "a tie that the last race settles says so" {
-  expect footnotes(two_boats("1,A,1:00:00\n2,B,1:00:00\n"))
+  expect two_boat_notes("1,A,1:00:00\n2,B,1:00:00\n")
     == "\nB beats A, also on 4, by all scores from the last race backward: 1, 3 against 3, 1.\n"
 }
 
 test "a tie that nothing settles says so" {
-  expect footnotes(two_boats("1,B,1:00:00\n1,A,1:00:00\n"))
+  expect two_boat_notes("1,B,1:00:00\n1,A,1:00:00\n")
     == "\nA and B share rank 1, since neither tie break separates them.\n"
 }
 
@@ -32,7 +32,8 @@ fn three_boat_notes(points: [[Int; 3]; 3]) -> List<Text> {
     results: points.map(own => Result.penalized(:ret, Points.units(10 * own[race]))),
   })
 
-  footnotes(standings(Series { boats, races }, Scoring {})).trim().lines().map(line => copy line)
+  rows = standings(Series { boats, races }, Scoring {})
+  footnotes(rows, races).trim().lines().map(line => copy line)
 }
 
 test "in a tie of three, each boat is set against the one below it" {
@@ -54,6 +55,6 @@ test "a sail number or a name can't send codes to the terminal" {
   fleet = read_entries("sail,name,handicap\nA\u{1b}[2J,\"Two\nlines\",1\nB,,1\n")
   races = read_times("race,sail,elapsed\n1,B,DNF\n", fleet)
   rows = standings(Series { boats: fleet.boats, races }, Scoring {})
-  expect footnotes(rows).starts_with("\nA\u{fffd}[2J and B share rank 1")
+  expect footnotes(rows, races).starts_with("\nA\u{fffd}[2J and B share rank 1")
   expect working(rows[0], races).starts_with("A\u{fffd}[2J Two\u{fffd}lines, rank 1=\n")
 }

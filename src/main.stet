@@ -208,7 +208,8 @@ fn section(scored: Scored, explain: Bool) -> Text {
     return division.label("{division.fleet.boats.size.with_noun("boat", "boats")}, no races yet\n")
   }
 
-  var text = division.label(standings_table(rows, division.races, discards)) + footnotes(rows)
+  var text = division.label(standings_table(rows, division.races, discards))
+  text.add(footnotes(rows, division.races))
   if explain {
     for row in rows { text.add("\n{working(row, division.races)}") }
   }
