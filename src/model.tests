@@ -1,5 +1,6 @@
 // Compares the whole command with a slow model, which is written from the rules in README.md and
 // calls none of the program's code. The model counts points in tenths.
+import arrays
 import random
 import server/scenarios { CommandResult, run_command, read_file, write_file }
 import ./main as command
@@ -17,7 +18,18 @@ table Rating | hundredths: Int | text: Str {
 }
 
 type Sailed = timed(Time) | did_not_finish | absent
-type Ruling = nothing | dsq | dne | dsq_for_seven | dne_for_eight | scp | rdg
+
+type Ruling =
+  | nothing
+  | dsq
+  | dne
+  | dsq_for_seven
+  | dne_for_eight
+  | scp
+  | rdg
+  | rdg_for_two
+  | rdg_for_nine
+
 data Day { sailed: Sailed, ruling: Ruling }
 
 // What the command line gives a penalty. A low value beats some finishers.
@@ -50,7 +62,13 @@ fn corrected(day: Day, rating: Rating) -> Int? {
 }
 
 // `reason` is what --explain gives for the score.
-data Cell { tenths: Int, code: Str, reason: Text, is_dropped: Bool = false }
+data Cell {
+  tenths: Int,
+  code: Str,
+  reason: Text,
+  is_average: Bool = false,
+  is_dropped: Bool = false,
+}
 
 fn penalty(tenths: Int, code: Str, meaning: Str) -> Cell {
   Cell { tenths, code, reason: "{code.trim()}, {meaning}" }
@@ -65,7 +83,12 @@ fn race_cell(days: Days, boats: [Int], ratings: Ratings, values: Values, boat: I
   usual = 10 * (boats.size + 1)
   dne_tenths = values.dne.tenths else values.dsq.tenths else usual
   match days[boat].effective_ruling() {
-    :rdg => return penalty(0, " RDG", "the average of the races without redress")
+    :rdg => {
+      average = penalty(0, " RDG", "the average of the races without redress")
+      return Cell { ..average, is_average: true }
+    }
+    :rdg_for_two => return penalty(20, " RDG", "set by its ruling")
+    :rdg_for_nine => return penalty(90, " RDG", "set by its ruling")
     :dsq => return penalty(values.dsq.tenths else usual, " DSQ", "disqualified")
     :dsq_for_seven => return penalty(70, " DSQ", "disqualified")
     :dne => return penalty(dne_tenths, " DNE", "disqualified, and not excludable")
@@ -101,7 +124,7 @@ fn race_cell(days: Days, boats: [Int], ratings: Ratings, values: Values, boat: I
   }
 }
 
-// Returns none if the boat has redress and no other race.
+// Returns none if the boat needs an average, and has no race without redress.
 fn series_cells(
   races: [Days],
   boats: [Int],
@@ -112,10 +135,11 @@ fn series_cells(
 ) -> List<Cell>? {
   var cells = races.map(days => race_cell(days, boats, ratings, values, boat))
   others = cells.filter(cell => cell.code != " RDG").map(cell => cell.tenths)
-  if others.is_empty() { return none }
-  hundredths = others.sum() * 10 / others.size
   for edit cell in cells {
-    if cell.code == " RDG" { cell.tenths = (hundredths + 5) / 10 }
+    if not cell.is_average { continue }
+    if others.is_empty() { return none }
+    hundredths = others.sum() * 10 / others.size
+    cell.tenths = (hundredths + 5) / 10
   }
 
   eligible = List.filled_by(cells.size, i => i).filter(i => cells[i].code != " DNE")
@@ -188,8 +212,16 @@ fn table_line(line: Line) -> Text {
   "{line.rank}{line.mark} {line.sail} {scores.join(" ")} {gross} {decimal(counted(line.cells).sum())}"
 }
 
-fn redress_note(line: Line) -> Text? {
-  given = try line.cells.first_where(cell => cell.code == " RDG")
+// Returns the footnote for the score at position `at`, if it has one.
+fn redress_note(line: Line, at: Int, numbers: [Int]) -> Text? {
+  given = line.cells[at]
+  if given.code != " RDG" { return none }
+  if not given.is_average {
+    return "{line.sail}'s redress in race {numbers[at]} was set at {decimal(given.tenths)} "
+      + "by its ruling."
+  }
+
+  if line.cells[..at].any(cell => cell.is_average) { return none }
   others = line.cells.filter(cell => cell.code != " RDG").map(cell => cell.tenths)
   "{line.sail}'s redress is the average of {others.size} other race{plural(others.size)}, "
     + "before discards: {decimal(others.sum())} / {others.size} gives {decimal(given.tenths)}."
@@ -249,7 +281,13 @@ fn expected_output(lines: [Line], numbers: [Int], discards: Int) -> List<Text> {
   ]
   output.append(lines.map(line => table_line(line)))
 
-  var notes = lines.filter_map(line => redress_note(line))
+  var notes = List<Text>()
+  for line in lines {
+    for at in 0..races {
+      if redress_note(line, at, numbers) is some(note) { notes.push(note) }
+    }
+  }
+
   for i in 1..lines.size {
     if tie_note(lines[i - 1], lines[i]) is some(note) { notes.push(note) }
   }
@@ -300,6 +338,8 @@ fn series_lines(races: [Days]) -> (List<Text>, List<Text>) {
         :nothing => {}
         :dsq_for_seven => rulings.push("{key},DSQ,7")
         :dne_for_eight => rulings.push("{key},DNE,8")
+        :rdg_for_two => rulings.push("{key},RDG,2")
+        :rdg_for_nine => rulings.push("{key},RDG,9")
         :scp => rulings.push("{key},SCP,1.5")
         :dsq | :dne | :rdg => rulings.push("{key},{day.ruling.name},")
       }
@@ -391,6 +431,16 @@ test "ties of three boats match the model" (turns: Turns, discards: Discards, se
   }
 
   check_series(races, [:scratch; 4], Values {}, discards, seed)
+}
+
+// Only redress is ruled, so a boat often has both forms of it, or has it in every race.
+type Redress = Ruling where it is :nothing | :rdg | :rdg_for_two | :rdg_for_nine
+type RedressedRaces = List<[(Sailed, Redress); 4]> where 1 <= it.size <= 4
+
+test "series that are full of redress match the model" (drawn: RedressedRaces, seed: u64)
+    with scenarios {
+  races = drawn.map(race => arrays.map(race, ((sailed, ruling)) => Day { sailed, ruling }))
+  check_series(races, [:scratch; 4], Values {}, each(0, 1), seed)
 }
 
 // Divisions
@@ -512,7 +562,8 @@ test "divisions match the model, in any order of lines and options" (
     var output = List<Text>(), warnings = ""
     for class in club.classes() {
       (section, own_warnings) = expected_section(club, class, races) else {
-        // Of several boats that have only redress, the message names the first that was entered.
+        // Of several boats that have nothing to average, the message names the first that was
+        // entered.
         for refused in [result, reordered] {
           expect refused.exit_code == 1 and refused.stdout == ""
           expect refused.stderr.starts_with("regatta: {club.label(class)}")
