@@ -52,3 +52,18 @@ for divisions in 1 40 "$boats"; do
     }
   ' divided
 done
+
+# Every boat has redress with points in every race, and they turn the order upside down.
+awk -F, -v boats="$boats" '{ print $1 "," $2 ",RDG," boats + 1 - substr($2, 2) }' times > rulings
+score cat > redressed
+awk -v boats="$boats" -v races="$races" '
+  NR > 3 && NR <= 3 + boats && $1 == NR - 3 && $2 == "S" (boats + 1 - $1) {
+    if ($NF == $1 * (races - 10)) right++
+  }
+  / by its ruling\.$/ { notes++ }
+  END {
+    if (right == boats && notes == boats * races) exit
+    print right + 0 " of " boats " lines are right, with " notes + 0 " footnotes"
+    exit 1
+  }
+' redressed
