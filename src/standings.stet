@@ -1,5 +1,5 @@
 // Scores a whole series, and keeps the working so that a report can explain each total.
-part proofs/entry_order
+part proofs/entry_order, proofs/redress
 
 import ./points { Points }
 import ./race { Elapsed, Place, corrected_time, places }
