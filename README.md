@@ -1,7 +1,7 @@
 # Regatta series scorer
 
 Turns a sailing series' finish times, handicaps and rulings into standings, with discards, tie
-breaks and average-points redress. It only reads the files that you name, and prints.
+breaks and redress. It only reads the files that you name, and prints.
 
 Build it with `stet build`, which writes tmp/main, and try it:
 
@@ -52,6 +52,14 @@ A boat can have one ruling in each race.
 | DNE | The same, but the score can't be discarded. | Blank, or this ruling's own value |
 | SCP | Points are added to the boat's place. No other boat moves. | The points to add |
 | RDG | Redress: the average of the boat's other races. No other boat moves. | Blank |
+| RDG | Redress: exactly these points, even if the boat's own finish was better. No other boat moves. | The points to score |
+
+So `3,GBR 47,RDG,` gives an average, and `3,GBR 47,RDG,2` gives 2 points, even in a series of one
+race. The table shows that as `2 RDG`, with a footnote:
+
+    GBR 47's redress in race 3 was set at 2 by its ruling.
+
+Redress of either form can be discarded. RDG isn't a penalty, so `-p` can't give it a value.
 
 ## Divisions
 
@@ -95,8 +103,9 @@ Divisions are listed by name. If any can't be scored, the message names it, and 
 1. Corrected time is elapsed time multiplied by handicap, to the nearest second. A half rounds up.
 2. First place takes 1 point, second 2, and so on. Boats with the same corrected time share the
    points of their places equally, so two that are level for first take 1.5 each.
-3. Redress averages all of the boat's other races, penalties included, before discards and without
-   other redress. It's rounded to the nearest tenth, and 0.05 rounds up.
+3. Redress scores its ruling's points. If those are blank, it averages all of the boat's other
+   races, penalties included, before discards and without redress of either form. The average is
+   rounded to the nearest tenth, and 0.05 rounds up.
 4. The worst scores other than DNE are discarded, the earliest first if they're equal.
 5. The lowest total wins. A tie goes to the better counted scores, compared from best to worst, and
    then to all scores, discards included, from the last race backward. Boats that are still level
@@ -113,7 +122,10 @@ Divisions are listed by name. If any can't be scored, the message names it, and 
 - A penalty is worth its ruling's points, or else the scorer's value, or else the entries plus 1.
   A DNE that has neither of the first two scores just what a plain DSQ would, and no other value
   carries over.
-- Redress is the rounded average of the boat's scores that aren't redress, discarded or not.
+- Redress with points scores exactly those points. Any other is the rounded average of the boat's
+  scores that aren't redress of either form, discarded or not.
+- Giving a boat redress, in place of what the times say, changes no other boat's places, scores,
+  discards or total.
 - A boat drops as many scores as it's allowed, or all that are eligible if those are fewer. It never
   drops a DNE, never keeps an eligible score that's worse than one it drops, and drops the earliest
   of equal ones.
@@ -121,7 +133,8 @@ Divisions are listed by name. If any can't be scored, the message names it, and 
 - A boat's rank is 1 plus the number that beat it, by total or by the two tie breaks in turn. Only
   boats that are level on all three share a rank. The rows are in rank order, and nobody is listed
   below a boat with a higher total.
-- Scoring is refused only if the discards leave no race, or a boat has redress in every race.
+- Scoring is refused only if the discards leave no race, or a boat needs an average but has redress
+  in every race.
 - Listing the boats in another order changes no row, nor the order of the rows, nor whether the
   series can be scored.
 
@@ -168,8 +181,8 @@ been accepted, and every division scored.
 - That shuffling the files' lines changes nothing, from end to end. The proof about order starts
   from the series that was read.
 - Size: 2,000 boats over 100 races are scored correctly, with no divisions and in 1, 40 or 2,000.
-  No test times that, but by hand each takes under a second. The time grows with the square of the
-  largest division, to 3 seconds for 8,000 boats.
+  So are 200,000 rulings of redress with points. No test times that, but by hand each takes under a
+  second. The time grows with the square of the largest division, to 3 seconds for 8,000 boats.
 
 **Checked at run time:** indexes, the overflow of sums, and that each race has a result for every
 boat. The proofs are about runs that these checks don't stop.
