@@ -1,6 +1,5 @@
 // Compares the whole command with a slow model, which is written from the rules in README.md and
 // calls none of the program's code. The model counts points in tenths.
-import arrays
 import random
 import server/scenarios { CommandResult, run_command, read_file, write_file }
 import ./main as command
@@ -437,9 +436,11 @@ test "ties of three boats match the model" (turns: Turns, discards: Discards, se
 type Redress = Ruling where it is :nothing | :rdg | :rdg_for_two | :rdg_for_nine
 type RedressedRaces = List<[(Sailed, Redress); 4]> where 1 <= it.size <= 4
 
+fn day_of(drawn: (Sailed, Redress)) -> Day { Day { sailed: drawn.0, ruling: drawn.1 } }
+
 test "series that are full of redress match the model" (drawn: RedressedRaces, seed: u64)
     with scenarios {
-  races = drawn.map(race => arrays.map(race, ((sailed, ruling)) => Day { sailed, ruling }))
+  races = drawn.map(race => [day_of(race[0]), day_of(race[1]), day_of(race[2]), day_of(race[3])])
   check_series(races, [:scratch; 4], Values {}, each(0, 1), seed)
 }
 
