@@ -113,19 +113,19 @@ Divisions are listed by name. If any can't be scored, the message names it, and 
 
 ## What's proved, and what's tested
 
-**Proved of the scoring,** for any series, from the results that were read to the rows of the table:
+**Proved of the scoring,** for any series, after the files are read and before anything is printed:
 
 - Each boat has one row, which holds its own outcome in each race and the scores made from those.
-- A corrected time is the nearest second to the exact product. A boat's place is 1 plus the number
-  of boats with a lower one, leaving out those whose penalty replaces their place. Equal times share
-  the points of their places equally, and SCP adds its points to that boat alone.
+- A corrected time is elapsed time multiplied by handicap, to the nearest second.
+- A boat's place in a race is 1 plus the number of boats with a lower corrected time, leaving out
+  those with a penalty other than SCP. Equal times share the points of their places equally, and SCP
+  adds its points to that boat alone.
 - A penalty is worth its ruling's points, or else the scorer's value, or else the entries plus 1.
-  A DNE that has neither of the first two scores just what a plain DSQ would, and no other value
-  carries over.
+  The one exception is a DNE with no points or value of its own, which scores as a plain DSQ would.
 - Redress with points scores exactly those points. Any other is the rounded average of the boat's
   scores that aren't redress of either form, discarded or not.
-- Giving a boat redress, in place of what the times say, changes no other boat's places, scores,
-  discards or total.
+- Giving a boat redress, in place of what the times say, changes no other boat's place in a race,
+  scores, discards or total. It can change their ranks in the series.
 - A boat drops as many scores as it's allowed, or all that are eligible if those are fewer. It never
   drops a DNE, never keeps an eligible score that's worse than one it drops, and drops the earliest
   of equal ones.
@@ -135,8 +135,8 @@ Divisions are listed by name. If any can't be scored, the message names it, and 
   below a boat with a higher total.
 - Scoring is refused only if the discards leave no race, or a boat needs an average but has redress
   in every race.
-- Listing the boats in another order changes no row, nor the order of the rows, nor whether the
-  series can be scored.
+- Once the files are read, the order of the boats changes nothing in the standings, nor whether the
+  series can be scored. That the order of the files' lines changes nothing is only tested.
 
 **Proved of the files,** once they've been split into lines and cells, if they're accepted. With
 divisions, this is about each division's own lines:
@@ -159,9 +159,10 @@ divisions, this is about each division's own lines:
 - A boat in a division that has raced has exactly one row there, and none in any other division.
 - Scoring a division is refused only if it has raced, and would be refused alone.
 
-It's also proved that the divisions which are scored are those that were made from the files' lines,
-with the rulings applied, and that no standings are printed unless every file that was named has
-been accepted, and every division scored.
+**Proved of the command:**
+
+- It scores just what it read from the files, with the rulings applied.
+- It prints no standings until every file has been accepted, and every division scored.
 
 **Only tested:**
 
@@ -170,6 +171,9 @@ been accepted, and every division scored.
   or a warning, and that one wrong or repeated line stops the command. Damaged files that are
   accepted are compared with a plain reader. Drawn handicaps check that those below 10 are accepted,
   and that a larger one is refused by its line.
+- That a correct set of files is accepted, and that each boat gets the name in its entry.
+- Which spellings count as the same sail number, division or heading. The proofs take that as given.
+  Case does still matter in a Turkish ı or İ, so `Yarış` and `YARIŞ` make two divisions.
 - That a blank division in the entries, or a wrong one in the other files, is refused.
 - What an option's text means and which division it names, the exit codes, and which file is read
   as the entries, the times or the rulings.
@@ -178,11 +182,10 @@ been accepted, and every division scored.
   penalties, and for rulings in ignored columns.
 - That each division is printed once, in order and with the right spelling. Drawn divisions are
   compared with the model, and byte for byte with a run of each one's own lines and settings.
-- That shuffling the files' lines changes nothing, from end to end. The proof about order starts
-  from the series that was read.
 - Size: 2,000 boats over 100 races are scored correctly, with no divisions and in 1, 40 or 2,000.
-  So are 200,000 rulings of redress with points. No test times that, but by hand each takes under a
-  second. The time grows with the square of the largest division, to 3 seconds for 8,000 boats.
+  So are 200,000 rulings of redress with points. No test times that, but by hand each takes about a
+  second or less. The time grows with the square of the largest division, to 3 seconds for 8,000
+  boats, or 13 if they're all level.
 
 **Checked at run time:** indexes, the overflow of sums, and that each race has a result for every
 boat. The proofs are about runs that these checks don't stop.
