@@ -1,4 +1,6 @@
+import server/scenarios { CommandResult, run_command, write_file }
 import ./helpers { read_entries, read_rows, read_times }
+import ./main as command
 
 test "a sail number or a longer word that starts like a code gets no warning" {
   fleet = read_entries("sail,handicap\nNSC 7,1\n")
@@ -6,4 +8,50 @@ test "a sail number or a longer word that starts like a code gets no warning" {
   division = Division { name: none, fleet, races: read_times(times, fleet) }
   expect unapplied_rulings([read_rows(times, [])], ["race", "sail", "elapsed"], [division])
     .is_empty()
+}
+
+// Scores boats A and B from these files.
+fn score(times: Str, rulings: Str = "race,sail,ruling,points\n") -> CommandResult {
+  var result = CommandResult {}
+  scenarios.run(command.main, autostart: false, () => {
+    write_file("entries", "sail,handicap\nA,1\nB,1\n")
+    write_file("times", times)
+    write_file("rulings", rulings)
+    result = run_command("entries times rulings")
+  })
+
+  result
+}
+
+fn warning(file: Str, text: Str) -> Text {
+  "regatta: warning: {file}: line 2: {text} is in a column that's ignored, and isn't applied\n"
+}
+
+const one_race = "race,sail,elapsed\n1,A,1:00:00\n1,B,1:01:00\n"
+
+test "a code that's further into a note gets a warning, and changes no score" with scenarios {
+  note = each("protest upheld: DSQ", "(DSQ)", "(dsq)")
+  stdout = """
+    2 boats, 1 race, 0 discards
+
+    Rank  Sail  Name  R1  Gross  Total
+    1     A           1       1      1
+    2     B           2       2      2
+
+    """
+  expect score("race,sail,elapsed,note\n1,A,1:00:00,{note}\n1,B,1:01:00,helmed by Margaret\n")
+    == CommandResult { stdout, stderr: warning("times", "DSQ") }
+}
+
+test "a code that the line has doesn't hide another in the same note" with scenarios {
+  stdout = """
+    2 boats, 1 race, 0 discards
+
+    Rank  Sail  Name  R1     Gross  Total
+    1     B           1          1      1
+    2     A           3 DSQ      3      3
+
+    """
+  expect score(one_race, "race,sail,ruling,points,note\n1,A,DSQ,,DSQ at first (dne on appeal)\n")
+    == CommandResult { stdout, stderr: warning("rulings", "DNE") }
 }
