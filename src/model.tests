@@ -763,17 +763,18 @@ test "lines that a quote swallows are always named, however few cells they have"
   })
 }
 
-// What's typed in a column that the command doesn't read, and the ruling that a person sees in it.
-table Remark  | text: Str        | ruling: Str? {
-  nothing     | ""               | none
-  weather     | "returning wind" | none
-  about_other | "hit by a DSQ"   | none
-  dsq         | "DSQ"            | "DSQ"
-  dne         | " dne "          | "DNE"
-  dnf         | "DNF: no mast"   | "DNF"
-  ocs         | "OCS"            | "OCS"
-  scp         | "SCP 2"          | "SCP"
-  rdg         | "Rdg"            | "RDG"
+// What's typed in a column that the command doesn't read, and the rulings that a person sees in it.
+table Remark  | text: Str               | rulings: Str {
+  nothing     | ""                      | ""
+  weather     | "returning wind"        | ""
+  about_other | "hit by a DSQ"          | "DSQ"
+  appeal      | "DSQ (dne) or else DSQ" | "DSQ DNE"
+  dsq         | "DSQ"                   | "DSQ"
+  dne         | " dne "                 | "DNE"
+  dnf         | "DNF: no mast"          | "DNF"
+  ocs         | "OCS"                   | "OCS"
+  scp         | "SCP 2"                 | "SCP"
+  rdg         | "Rdg"                   | "RDG"
 }
 
 // The boat's score in the race that a line is about has that code, or else the line itself has.
@@ -801,7 +802,8 @@ test "a ruling in an ignored column is either in the boat's score, or named in a
     lines[0].add(if has_headings { ",status,note" } else { ",," })
     for i in 1..lines.size {
       for remark in remarks.get(i - 1) else [Remark.nothing; 2] {
-        if remark.ruling is some(ruling) and not is_accounted_for(ruling, lines[i], races) {
+        for ruling in remark.rulings.words() {
+          if is_accounted_for(ruling, lines[i], races) { continue }
           warnings.add("regatta: warning: {file}: line {i + 1}: ")
           warnings.add("{ruling} is in a column that's ignored, and isn't applied\n")
         }

@@ -55,3 +55,63 @@ test "a code that the line has doesn't hide another in the same note" with scena
   expect score(one_race, "race,sail,ruling,points,note\n1,A,DSQ,,DSQ at first (dne on appeal)\n")
     == CommandResult { stdout, stderr: warning("rulings", "DNE") }
 }
+
+type Word = dnc | dns | ocs | ufd | bfd | nsc | dnf | ret | dsq | dne | scp | rdg
+
+// What else a note is made of. No run of these spells a code that the program scores.
+table Filler | text: Str          | is_letters: Bool {
+  space      | " "                | false
+  wide_space | "\u{a0}"           | false
+  bracket    | "("                | false
+  slash      | "/"                | false
+  underscore | "_"                | false
+  dash       | "—"                | false
+  digit      | "7"                | false
+  emoji      | "\u{26a0}\u{fe0f}" | false
+  letter     | "a"                | true
+  accented   | "é"                | true
+  decomposed | "e\u{301}"         | true
+  greek      | "Σ"                | true
+  unscored   | "ZFP"              | true
+}
+
+type Piece = word(Word, capitals: [Bool; 3]) | filler(Filler)
+
+fn Piece.text(self) -> Text {
+  match self {
+    :word(word, capitals) => List
+      .filled_by(3, i => {
+        letter = word.name[i..i + 1]
+        if capitals[i] { letter.upper_ascii() } else { copy letter }
+      })
+      .join("")
+    :filler(filler) => filler.text
+  }
+}
+
+fn is_letters(piece: Piece?) -> Bool {
+  match piece {
+    some(:word(_, _)) => true
+    some(:filler(filler)) => filler.is_letters
+    none => false
+  }
+}
+
+test "each code in a note gets one warning if no letter touches it, and nothing else does" (
+  pieces: List<Piece>,
+  is_spaced: Bool,
+) with scenarios {
+  note = if is_spaced { pieces.flat_map(piece => [piece, :filler(:space)]) } else { pieces }
+  var seen = List<Word>()
+  for i, piece in note {
+    :word(word, _) = piece else continue
+    if not is_letters(note.get(i - 1)) and not is_letters(note.get(i + 1)) {
+      seen.push_unique(word)
+    }
+  }
+
+  cell = note.map(piece => piece.text()).join("")
+  stderr = seen.map(word => warning("times", word.name.upper_ascii())).join("")
+  expect score("race,note,sail,elapsed\n1,{cell},A,1:00:00\n1,,B,1:01:00\n")
+    == CommandResult { stdout: score(one_race).stdout, stderr }
+}
