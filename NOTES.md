@@ -18,7 +18,7 @@
 5. The order of the lines in the files never changes the standings.
 6. No time or ruling is silently lost. A line that can't be understood, or that contradicts
    another, stops the command, and no standings are printed. What may be a time or a ruling, but
-   reads as a note, gets a warning as set out below.
+   reads as a note, always gets a warning as set out in README.md and below.
 7. Unless its ruling or a value for DNE says otherwise, a DNE scores just what a plain DSQ would,
    and it's still never discarded.
 8. No standings are ever printed from entries that have a handicap of 10 or more.
@@ -28,6 +28,7 @@
 11. A boat whose redress has points scores exactly those points in that race, and no other boat's
     score changes.
 12. Redress with points changes nothing that's printed for a series that has no such ruling.
+13. A warning never changes the standings or the exit code.
 
 ## Other rules
 
@@ -56,11 +57,9 @@
 - A quoted cell may have several lines, but is refused if two of them have a whole row's commas,
   counting those before and after the cell. Ditto marks (") would otherwise hide a line. Any other
   row of several lines gets a warning, since a line that's short of cells looks like a note.
-- A cell in an ignored column of the times or the rulings gets a warning if it starts with a code,
-  SCP or RDG that neither its line nor the boat's score in that race has. It changes no score, and a
-  code that's further into a note gets no warning. The `division` column is an ignored one only if
-  the entries name no division.
-- Neither of those two warnings stops the command: the standings are still printed.
+- A cell's warnings about codes are in the order of its text, and a code that's in two cells of a
+  line gets two. A digit isn't a letter, so `DSQ2` gets one, but an accented letter is, however it
+  was typed. The `division` column is an ignored one only if the entries name no division.
 - Redress of either form replaces the boat's score even if its own finish was better, and can be
   discarded. It never gets the warning about a lenient penalty.
 - Redress with blank points is refused if the boat has redress, of either form, in every race, and

@@ -61,6 +61,17 @@ race. The table shows that as `2 RDG`, with a footnote:
 
 Redress of either form can be discarded. RDG isn't a penalty, so `-p` can't give it a value.
 
+### Rulings in notes
+
+A cell in an ignored column of the times or the rulings changes no score. But it gets a warning for
+each different code, SCP or RDG in it, in any case, that no letter touches. So `protest upheld: DSQ`
+and `(dsq)` get one, and `Margaret` doesn't:
+
+    regatta: warning: times.csv: line 2: DSQ is in a column that's ignored, and isn't applied
+
+There's none for a code that the line, or the boat's score in that race, already has. Codes that the
+program doesn't score, such as DGM and ZFP, get none either.
+
 ## Divisions
 
 To score several divisions from one set of files, give the entries a `division` column. Once any

@@ -279,8 +279,11 @@ test "a short line that's hidden by dittos gets a warning" with scenarios {
     write_file("short", "race,sail,ruling,points,note\n1,IRL 8,DSQ,,\"\n1,GBR 12,DNE,\"\n")
     result = run_command("entries times short")
     expect result.exit_code == 0
-    expect result.stderr
-      == "regatta: warning: short: line 2: a quote here makes one row of 2 lines\n"
+    expect result.stderr == """
+      regatta: warning: short: line 2: a quote here makes one row of 2 lines
+      regatta: warning: short: line 2: DNE is in a column that's ignored, and isn't applied
+
+      """
   })
 }
 

@@ -5,9 +5,9 @@ import ./series { Result, parse_code }
 import ./sheet { BadLine, Row }
 import ./times { race_number }
 
-// Returns a warning for each cell outside `columns` that starts with a ruling which the boat didn't
-// get. It's not a refusal, since a club or a helm can have the same initials as a code. The lines
-// are by division. They have to have been accepted, and all of the rulings applied.
+// Returns a warning for each ruling that a cell outside `columns` names, and the boat didn't get.
+// It's not a refusal, since a club or a helm can have the same initials as a code. The lines are by
+// division. They have to have been accepted, and all of the rulings applied.
 pub fn unapplied_rulings(
   lines: [List<Row>],
   columns: [Text],
@@ -26,25 +26,28 @@ fn unapplied_in(division: Division, rows: [Row], columns: [Text]) -> List<BadLin
   var warnings = List<BadLine>()
   for row in rows {
     for cell in row.cells_outside(read_columns) {
-      ruling = leading_ruling(cell) else continue
-      if columns.any(column => row.optional(column)?.upper_ascii() == ruling) { continue }
-      scored = result_for(row, division) catch _ { panic("the row was accepted") }
-      if ruling_in(scored) == ruling { continue }
-      warnings.push(row.problem("{ruling} is in a column that's ignored, and isn't applied"))
+      for ruling in rulings_named(cell) {
+        if columns.any(column => row.optional(column)?.upper_ascii() == ruling) { continue }
+        scored = result_for(row, division) catch _ { panic("the row was accepted") }
+        if ruling_in(scored) == ruling { continue }
+        warnings.push(row.problem("{ruling} is in a column that's ignored, and isn't applied"))
+      }
     }
   }
 
   warnings
 }
 
-fn leading_ruling(cell: Str) -> Text? {
-  var word = ""
-  for c in cell.upper_ascii().chars {
-    if not unicode.is_letter(c) { break }
-    word.push_char(c)
+// Returns each different code, SCP or RDG that no letter touches, in the order of the cell.
+fn rulings_named(cell: Str) -> List<Text> {
+  // An accent that was typed apart from its letter would otherwise end a word.
+  text = unicode.nfc(cell).upper_ascii()
+  var rulings = List<Text>()
+  for word in unicode.split_where(text, c => not unicode.is_letter(c)) {
+    if parse_code(word) is not none or word == "SCP" or word == "RDG" { rulings.push_unique(word) }
   }
 
-  if parse_code(word) is not none or word == "SCP" or word == "RDG" { word } else { none }
+  rulings
 }
 
 fn result_for(row: Row, division: Division) -> Result {
