@@ -115,3 +115,28 @@ test "each code in a note gets one warning if no letter touches it, and nothing 
   expect score("race,note,sail,elapsed\n1,{cell},A,1:00:00\n1,,B,1:01:00\n")
     == CommandResult { stdout: score(one_race).stdout, stderr }
 }
+
+const two_races = "{one_race}2,A,1:00:00\n2,B,1:01:00\n"
+
+test "points that slip into the note get a warning, and aren't guessed at" with scenarios {
+  (line, note) =
+    each(("1,A,RDG,", "2"), ("1,A,RDG,", "RDG 2"), ("1,A,SCP,1", "SCP 2"), ("1,A,RDG,2", "5"))
+  stdout = score(two_races, "race,sail,ruling,points\n{line}\n").stdout
+  expect score(two_races, "race,sail,ruling,points,note\n{line},{note}\n")
+    == CommandResult { stdout, stderr: warning("rulings", note) }
+}
+
+test "a ruling with points gets a warning in a column that's far from the points" with scenarios {
+  stdout = """
+    2 boats, 2 races, 0 discards
+
+    Rank  Sail  Name  R1     R2  Gross  Total
+    1     A           1 RDG  1       2      2
+    2     B           2      2       4      4
+
+    A's redress is the average of 1 other race, before discards: 1 / 1 gives 1.
+
+    """
+  expect score(two_races, "note,race,sail,ruling,points\nRDG 2,1,A,RDG,\n")
+    == CommandResult { stdout, stderr: warning("rulings", "RDG 2") }
+}
