@@ -787,6 +787,10 @@ fn is_accounted_for(ruling: Str, line: Str, races: [Days]) -> Bool {
     or race_cell(races[race], everyone, [:scratch; 4], Values {}, boat).code.trim() == ruling
 }
 
+fn ignored_warning(file: Str, line: Int, text: Str) -> Text {
+  "regatta: warning: {file}: line {line}: {text} is in a column that's ignored, and isn't applied\n"
+}
+
 test "a ruling in an ignored column is either in the boat's score, or named in a warning" (
   races: SomeRaces,
   remarks: List<[Remark; 2]>,
@@ -804,8 +808,12 @@ test "a ruling in an ignored column is either in the boat's score, or named in a
       for remark in remarks.get(i - 1) else [Remark.nothing; 2] {
         for ruling in remark.rulings.words() {
           if is_accounted_for(ruling, lines[i], races) { continue }
-          warnings.add("regatta: warning: {file}: line {i + 1}: ")
-          warnings.add("{ruling} is in a column that's ignored, and isn't applied\n")
+          warnings.add(ignored_warning(file, i + 1, ruling))
+        }
+
+        // The line's own SCP is always for 1.5.
+        if remark is :scp and lines[i].split(',').get(2) == "SCP" {
+          warnings.add(ignored_warning(file, i + 1, remark.text))
         }
 
         lines[i].add(",{remark.text}")

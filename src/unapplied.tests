@@ -1,3 +1,4 @@
+import random
 import server/scenarios { CommandResult, run_command, write_file }
 import ./helpers { read_entries, read_rows, read_times }
 import ./main as command
@@ -139,4 +140,82 @@ test "a ruling with points gets a warning in a column that's far from the points
     """
   expect score(two_races, "note,race,sail,ruling,points\nRDG 2,1,A,RDG,\n")
     == CommandResult { stdout, stderr: warning("rulings", "RDG 2") }
+}
+
+table Amount  | text: Str              | value: F64? {
+  blank       | ""                     | none
+  two         | "2"                    | 2.0
+  padded      | "02.00"                | 2.0
+  bare_point  | "2."                   | 2.0
+  half        | ".5"                   | 0.5
+  twenty      | "20"                   | 20.0
+  too_precise | "2.04"                 | 2.04
+  zero        | "0"                    | 0.0
+  huge        | "99999999999999999999" | 1e20
+  point       | "."                    | none
+  date        | "6.1.27"               | none
+  signed      | "-2"                   | none
+  exponent    | "1e1"                  | none
+  prose       | "3 boats"              | none
+}
+
+type Given = Amount where it is :blank | :two | :padded | :half
+type Lead = nothing | own_ruling | other_code | prose
+type Gap = Int where 0 <= it <= 2
+
+data Note { lead: Lead, gap: Gap, amount: Amount }
+
+fn Note.text(self, ruling: Word) -> Text {
+  lead = match @lead {
+    :nothing => ""
+    :own_ruling => ruling.name
+    :other_code => "OCS"
+    :prose => "see {ruling.name}"[..]
+  }
+
+  "{lead}{" ".repeat(@gap)}{@amount.text}"
+}
+
+test "a number in the rulings gets a warning just if it may be the points, in any order of columns" (
+  given: Given,
+  notes: [Note; 2],
+  has_headings: Bool,
+  seed: u64,
+) with scenarios {
+  ruling = each(Word.rdg, Word.scp, Word.dne)
+  points: Amount = if ruling is :scp and given is :blank { :two } else { given }
+  var columns: List<(Text, Text, Note?)> = [
+    ("race", "1", none),
+    ("sail", "A", none),
+    ("ruling", ruling.name.upper_ascii(), none),
+    ("points", points.text, none),
+  ]
+  for i, note in notes {
+    columns.push((if has_headings { "note {i}" } else { "" }, note.text(ruling), note))
+  }
+
+  var rng = random.new(seed)
+  rng.shuffle(edit columns)
+
+  var stderr = ""
+  for i, (_, cell, drawn) in columns {
+    note = drawn else continue
+    if note.lead is :other_code { stderr.add(warning("rulings", "OCS")) }
+    value = note.amount.value else continue
+    if (note.lead is :nothing and i > 0 and columns[i - 1].0 == "points")
+        or (note.lead is :own_ruling and points.value != value) {
+      stderr.add(warning("rulings", cell.trim()))
+    }
+  }
+
+  plain = score(two_races, "race,sail,ruling,points\n1,A,{ruling.name},{points.text}\n")
+  rulings =
+    "{columns.map(column => column.0).join(",")}\n{columns.map(column => column.1).join(",")}\n"
+  expect score(two_races, rulings)
+    == CommandResult { stdout: plain.stdout, stderr: stderr + plain.stderr }
+}
+
+test "a number in the times gets no warning, even under headings like the rulings'" with scenarios {
+  times = "race,sail,elapsed,ruling,points,note\n1,A,1:00:00,,2,5\n1,B,1:01:00,,,\n"
+  expect score(times) == score(one_race)
 }
