@@ -60,6 +60,9 @@
 - A cell's warnings about codes are in the order of its text, and a code that's in two cells of a
   line gets two. A digit isn't a letter, so `DSQ2` gets one, but an accented letter is, however it
   was typed. The `division` column is an ignored one only if the entries name no division.
+- In a note that may hold points, `.5` and `2.` are numbers, and `-2` isn't. `RDG2` needs no space,
+  and `RDG 2.0` agrees with 2 points. A number alone right after the points gets its warning even
+  if it equals them, since `2,2` may mean 2.2.
 - Redress of either form replaces the boat's score even if its own finish was better, and can be
   discarded. It never gets the warning about a lenient penalty.
 - Redress with blank points is refused if the boat has redress, of either form, in every race, and

@@ -72,6 +72,16 @@ and `(dsq)` get one, and `Margaret` doesn't:
 There's none for a code that the line, or the boat's score in that race, already has. Codes that the
 program doesn't score, such as DGM and ZFP, get none either.
 
+In the rulings, an ignored cell also gets that warning, with its text, if it's either:
+
+- only a number, in the column right after `points`, as in `1,A,RDG,,2`, or `1,A,RDG,2,5` for 2.5
+- only the line's own ruling and then a number, such as `RDG 2`, unless the line's points are that
+  number
+
+A number here is digits, with or without a decimal point. The points are never guessed at, so the
+score stays as it is. Points that are written any other way, such as `RDG for 2 points`, or a number
+alone in another column, get no warning.
+
 ## Divisions
 
 To score several divisions from one set of files, give the entries a `division` column. Once any

@@ -5,7 +5,8 @@ import unicode
 // `line` counts from 1.
 pub data BadLine { line: Int, message: Text }
 
-pub type Row { pub readonly line: Int, cells: Map<Text, Text> }
+// `columns` has the name of every column, in the file's order. `cells` leaves out the blank ones.
+pub type Row { pub readonly line: Int, columns: Frozen<List<Text>>, cells: Map<Text, Text> }
 
 // The rows that aren't blank, and a warning for each row or heading that covers several lines.
 pub data Sheet { rows: List<Row>, warnings: List<BadLine> }
@@ -28,20 +29,21 @@ fn parse_sheet(text: Str, required: [Text]) -> Sheet {
     }
   }
 
+  // Several columns may have no heading. Headings are in lower case, so none has such a name.
+  columns = Frozen.of(List.filled_by(reader.names.size, i => {
+    if reader.names[i].is_empty() { "Column {i + 1}" } else { copy reader.names[i] }
+  }))
+
   var rows = List<Row>()
   while reader.next() {
     check_quotes(reader.row, reader.line, edit warnings)
     var cells = Map<Text, Text>()
     for i, cell in reader.row {
       trimmed = unicode.trim(cell)
-      if trimmed.is_empty() { continue }
-
-      // Several columns may have no heading. Headings are in lower case, so none has such a name.
-      heading = reader.names[i]
-      cells[if heading.is_empty() { "Column {i + 1}" } else { heading }] = trimmed
+      if not trimmed.is_empty() { cells[columns[i]] = trimmed }
     }
 
-    if not cells.is_empty() { rows.push(Row { line: reader.line, cells }) }
+    if not cells.is_empty() { rows.push(Row { line: reader.line, columns, cells }) }
   }
 
   Sheet { rows, warnings }
@@ -82,8 +84,14 @@ pub fn Row.required(self, column: Str) -> Str {
   @optional(column) else fail @problem("the {column} is blank")
 }
 
-pub fn Row.cells_outside(self, columns: [Text]) -> List<Text> {
-  @cells.filter_map((column, cell) => if columns.has(column) { none } else { copy cell })
+// Returns each cell that isn't blank or in one of `columns`, after the name of its own column.
+pub fn Row.cells_outside(self, columns: [Text]) -> List<(Text, Text)> {
+  @cells.filter_map((column, cell) => if columns.has(column) { none } else { (column, cell) })
+}
+
+pub fn Row.column_after(self, column: Str) -> Str? {
+  at = try @columns.find_where(name => name == column)
+  try @columns.get(at + 1)
 }
 
 pub fn Row.problem(self, message: Str) -> BadLine { BadLine { line: @line, message } }
