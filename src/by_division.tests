@@ -272,6 +272,40 @@ test "the same setting twice for a division exits with 2" with scenarios {
     == refusal(2, "--discards was given twice for fast")
 }
 
+test "a Turkish division has one table, and an option can name it in any case" with scenarios {
+  entries = "A,1,Yarış\nB,1,YARIŞ\nC,1,Gezgin\nD,1,GEZGİN\n"
+  times = "1,A,1:01:00\n1,B,1:00:00\n1,C,1:00:00\n1,D,1:01:00\n2,A,1:01:00\n2,B,1:00:00\n"
+  stdout = """
+    GEZGİN: 2 boats, 1 race, 0 discards
+
+    Rank  Sail  Name  R1  Gross  Total
+    1     C           1       1      1
+    2     D           2       2      2
+
+    YARIŞ: 2 boats, 2 races, 1 discard (in parentheses)
+
+    Rank  Sail  Name  R1   R2  Gross  Total
+    1     B           (1)  1       2      1
+    2     A           (2)  2       4      2
+
+    """
+  expect score(entries, times, options: "-d yarış=1") == CommandResult { stdout }
+}
+
+test "Turkish capitals match in sail numbers and headings" with scenarios {
+  entries = "SAİL,HANDİCAP,DİVİSİON\nKIŞ 1,1,Fast\nB,1,Fast\n"
+  times = "race,sail,elapsed\n1,Kış 1,1:00:00\n1,B,1:01:00\n"
+  stdout = """
+    Fast: 2 boats, 1 race, 0 discards
+
+    Rank  Sail   Name  R1  Gross  Total
+    1     KIŞ 1        1       1      1
+    2     B            2       2      2
+
+    """
+  expect score_files(entries, times, no_rulings) == CommandResult { stdout }
+}
+
 const example_entries: [u8] = embed "../example/divisions/entries.csv"
 const example_times: [u8] = embed "../example/divisions/times.csv"
 
