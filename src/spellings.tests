@@ -1,0 +1,98 @@
+// Runs the real main on names that are typed in a different way each time they're used.
+import random
+import server/scenarios { CommandResult, run_command, write_file }
+import ./main as command
+
+// Each letter has all the ways to type it. They're in the order in which divisions are listed.
+table Letter | spellings: Str {
+  h          | "h H"
+  i          | "i I ı İ I\u{307} i\u{307}"
+  j          | "j J"
+  i_acute    | "í Í i\u{301} ı\u{301} İ\u{301}"
+  z_dot      | "ż Ż z\u{307}"
+  s_cedilla  | "ş Ş S\u{327}"
+  alpha_mark | "ά Ά"
+  alpha      | "α Α"
+  i_low_dot  | "ị Ị ı\u{323} İ\u{323}"
+}
+
+type Name = List<Letter> where 1 <= it.size <= 3
+
+fn spell(name: [Letter], edit rng: random.Rng) -> Text {
+  var text = ""
+  for letter in name {
+    ways = letter.spellings.words().list()
+    text.add(ways[rng.below(ways.size)])
+  }
+
+  text
+}
+
+fn spell_heading(heading: Str, edit rng: random.Rng) -> Text {
+  heading.replace("i", spell([:i], edit rng))
+}
+
+fn run(entries: Str, times: Str, rulings: Str, options: Str = "") -> CommandResult {
+  var result = CommandResult {}
+  scenarios.run(command.main, autostart: false, () => {
+    write_file("entries", entries)
+    write_file("times", times)
+    write_file("rulings", rulings)
+    result = run_command("entries times rulings {options}")
+  })
+
+  result
+}
+
+test "names with the same letters are one division, and others aren't" (drawn: [Name; 3], seed: u64)
+    with scenarios {
+  var rng = random.new(seed)
+  names = [drawn[0], drawn[0], drawn[1], drawn[2]]
+  typed = names.map(name => spell(name, edit rng))
+  var entries = spell_heading("sail,handicap,division\n", edit rng)
+  var times = spell_heading("race,sail,finish,division\n", edit rng)
+  for boat, name in names {
+    entries.add("{boat},1,{typed[boat]}\n")
+    for race in [1, 2] { times.add("{race},{boat},DNF,{spell(name, edit rng)}\n") }
+  }
+
+  var titles = List<Text>()
+  for name in Set.of(names).keys().sorted_by(name => name.map(letter => Int(letter))) {
+    own = [0, 1, 2, 3].filter(boat => names[boat] == name).map(boat => typed[boat]).sorted()
+    discards = if name == names[0] { "1 discard (in parentheses)" } else { "0 discards" }
+    titles.push("{own[0]}: {own.size.with_noun("boat", "boats")}, 2 races, {discards}")
+  }
+
+  options = "-d {spell(names[0], edit rng)}=1 -p {spell(names[0], edit rng)}:DNF=77"
+  result = run(entries, times, "race,sail,ruling,points\n", options)
+  expect result.exit_code == 0 and result.stderr == ""
+  expect result.stdout.lines().filter(line => line.contains(" races, ")).map(line => copy line)
+    == titles
+  expect result.stdout.count("(77 DNF)") == names.count(name => name == names[0])
+}
+
+test "sail numbers with the same letters are one boat, and others aren't" (
+  first: Name,
+  other: Name?,
+  seed: u64,
+) with scenarios {
+  var rng = random.new(seed)
+  second = other else first
+  division = each("", "Fast")
+  (a, b) = (spell(first, edit rng), spell(second, edit rng))
+  entries = "sail,handicap,division\n{a},1,{division}\n{b},1,{division}\n"
+  result = run(
+    entries,
+    "race,sail,elapsed\n1,{spell(first, edit rng)},1:00:00\n1,{spell(second, edit rng)},1:01:00\n",
+    spell_heading("race,sail,ruling,points\n", edit rng) + "1,{spell(first, edit rng)},DSQ,\n",
+  )
+
+  if first == second {
+    stderr = "regatta: entries: line 3: {b} is already entered, on line 2\n"
+    expect result == CommandResult { exit_code: 1, stderr }
+  } else {
+    times = "race,sail,elapsed\n1,{a},1:00:00\n1,{b},1:01:00\n"
+    expect result.exit_code == 0
+    expect result == run(entries, times, "race,sail,ruling,points\n1,{a},DSQ,\n")
+  }
+}
