@@ -29,6 +29,8 @@
     score changes.
 12. Redress with points changes nothing that's printed for a series that has no such ruling.
 13. A warning never changes the standings or the exit code.
+14. Names that differ only in case, Turkish capitals included, are the same division, boat or
+    column.
 
 ## Other rules
 
@@ -41,6 +43,7 @@
 - Two spellings name the same division if they differ only in case, in spaces at their ends, or in
   how an accented letter was typed, as with sail numbers. The one that's first as text is shown.
 - Divisions are listed by their names in lower case, as text, so `Class 10` is before `Class 2`.
+  There, as in options, I, İ, ı and i all count as i.
 - With divisions, if several lines of a file are wrong, the one that's named may not be the first.
 - If several divisions can't be scored, the message names the first that would have been listed.
 - In an option, a division's name runs to the last `=` of `-d`, or the last `:` before the last `=`

@@ -34,6 +34,9 @@ Read any warnings on standard error before you publish: one may name a ruling th
 They're CSV in UTF-8, with a heading line. Lines and columns can be in any order, other columns are
 ignored, and case doesn't matter in headings, sail numbers or codes. example/ has one of each.
 
+In headings, sail numbers and divisions, I, İ, ı and i count as one letter, so `Kış 1` is `KIŞ 1`.
+Other accents, and spaces inside a name, still count, so `Σκάφη` and `ΣΚΑΦΗ` are two divisions.
+
 **Entries** has `sail`, `handicap` and, if you like, `name` and `division`. The handicap is a
 factor that multiplies the elapsed time, such as 0.953. It has to be above 0 and below 10, or the
 entries are refused. For a Portsmouth number, enter 1000 divided by it, rounded to at most 6
@@ -194,7 +197,8 @@ divisions, this is about each division's own lines:
   and that a larger one is refused by its line.
 - That a correct set of files is accepted, and that each boat gets the name in its entry.
 - Which spellings count as the same sail number, division or heading. The proofs take that as given.
-  Case does still matter in a Turkish ı or İ, so `Yarış` and `YARIŞ` make two divisions.
+  Drawn names, with Turkish and other accented letters, are typed differently in each file and
+  option.
 - That a blank division in the entries, or a wrong one in the other files, is refused.
 - What an option's text means and which division it names, the exit codes, and which file is read
   as the entries, the times or the rulings.

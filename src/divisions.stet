@@ -1,7 +1,7 @@
 // Sorts the files' lines into divisions, so that each can be read as a series of its own.
 import printf
-import unicode
 import ./entries { Fleet, fleet_from, is_entry_for }
+import ./names { name_key }
 import ./rulings { apply_rulings, are_applied }
 import ./series { Race, Series }
 import ./sheet { BadLine, Row }
@@ -20,10 +20,10 @@ pub fn Division.label(self, text: Str) -> Text {
 fn spelling(entry: Row) -> Str { entry.optional("division") else "" }
 
 // All the spellings of a division have the same key.
-spec fn Division.key(self) -> Text { unicode.name_key(@name else "") }
+spec fn Division.key(self) -> Text { name_key(@name else "") }
 
 spec fn is_entered_in(entry: Row, division: Division) -> Bool {
-  unicode.name_key(spelling(entry)) == division.key()
+  name_key(spelling(entry)) == division.key()
 }
 
 // The division's fleet is what its own lines of the entries would give alone.
@@ -47,15 +47,14 @@ spec fn has_entry(division: Division, entry: Row) -> Bool {
 }
 
 spec fn has_key(division: Division, sail_key: Str) -> Bool {
-  any boat in division.fleet.boats { unicode.name_key(boat.sail) == sail_key }
+  any boat in division.fleet.boats { name_key(boat.sail) == sail_key }
 }
 
 // No sail number is in two divisions, in any spelling.
 pub spec fn are_apart(divisions: [Division]) -> Bool {
   every i, division in divisions {
     every j, other in divisions {
-      i == j
-        or every boat in division.fleet.boats { not has_key(other, unicode.name_key(boat.sail)) }
+      i == j or every boat in division.fleet.boats { not has_key(other, name_key(boat.sail)) }
     }
   }
 }
@@ -83,7 +82,7 @@ pub fn divisions_from(entries: [Row]) -> List<Division> {
     for row in entries { _ = row.required("division") }
   }
 
-  groups = entries.group_by(row => unicode.name_key(spelling(row)))
+  groups = entries.group_by(row => name_key(spelling(row)))
   keys = groups.keys().sorted()
   var divisions = List<Division>()
   for at, key in keys {
@@ -93,7 +92,7 @@ pub fn divisions_from(entries: [Row]) -> List<Division> {
     invariant every division in divisions { has_own_boats(division, entries) }
 
     own = groups[key]
-    prove identical(own, entries.filter(row => unicode.name_key(spelling(row)) == key))
+    prove identical(own, entries.filter(row => name_key(spelling(row)) == key))
     division = division_from(own)
     prove division.key() == key
     prove identical(own, entries.filter(row => is_entered_in(row, division)))
@@ -102,7 +101,7 @@ pub fn divisions_from(entries: [Row]) -> List<Division> {
   }
 
   prove keys.all_distinct(key => key)
-  prove every row in entries { keys.has(unicode.name_key(spelling(row))) }
+  prove every row in entries { keys.has(name_key(spelling(row))) }
   prove every row in entries {
     any division in divisions { is_entered_in(row, division) }
   }
@@ -144,12 +143,12 @@ proof fn share_no_boat(divisions: [Division], entries: [Row], everyone: Fleet) {
   require every division in divisions { has_own_boats(division, entries) }
   claim are_apart(divisions)
 
-  prove everyone.boats.all_distinct(boat => unicode.name_key(boat.sail))
-  prove entries.all_distinct(row => unicode.name_key(row.optional("sail") else ""))
+  prove everyone.boats.all_distinct(boat => name_key(boat.sail))
+  prove entries.all_distinct(row => name_key(row.optional("sail") else ""))
 }
 
 spec fn is_about(row: Row, division: Division) -> Bool {
-  row.optional("sail") is some(sail) and has_key(division, unicode.name_key(sail))
+  row.optional("sail") is some(sail) and has_key(division, name_key(sail))
 }
 
 // Returns each division's lines of the times or the rulings, in the order of `divisions`.
@@ -172,7 +171,7 @@ pub fn lines_by_division(take rows: List<Row>, divisions: [Division]) -> List<Li
   for i, division in divisions {
     invariant every key, found in division_by_sail { found < i and has_key(divisions[found], key) }
 
-    for boat in division.fleet.boats { division_by_sail[unicode.name_key(boat.sail)] = i }
+    for boat in division.fleet.boats { division_by_sail[name_key(boat.sail)] = i }
   }
 
   var lines = List.filled(divisions.size, List<Row>())
@@ -188,8 +187,7 @@ pub fn lines_by_division(take rows: List<Row>, divisions: [Division]) -> List<Li
     }
 
     sail = row.required("sail")
-    i = division_by_sail.get(unicode.name_key(sail))
-      else fail row.problem("{sail} isn't in the entries")
+    i = division_by_sail.get(name_key(sail)) else fail row.problem("{sail} isn't in the entries")
     check_division(row, divisions[i])
     lines[i].push(row)
   }
@@ -203,7 +201,7 @@ fn is_undivided(divisions: [Division]) -> Bool { divisions is [only] and only.na
 fn check_division(row: Row, division: Division) {
   named = row.optional("division") else return
   own = division.name else return
-  if unicode.name_key(named) != unicode.name_key(own) {
+  if name_key(named) != name_key(own) {
     fail row.misfit("division", "{row.required("sail")}'s, which is {own}")
   }
 }

@@ -1,15 +1,13 @@
 // Reads the entries file, which has a line for each boat.
-import unicode
+import ./names { name_key }
 import ./race { Factor, Handicap }
 import ./series { Boat }
 import ./sheet { BadLine, Row }
 
 pub type Fleet { pub readonly boats: List<Boat>, index_by_sail: Map<Text, Size> }
   // A sail number leads to its own boat, and so no two boats have the same one.
-  claim every i, boat in @boats { @index_by_sail.get(unicode.name_key(boat.sail)) == i }
-  claim every key, i in @index_by_sail {
-    i < @boats.size and unicode.name_key(@boats[i].sail) == key
-  }
+  claim every i, boat in @boats { @index_by_sail.get(name_key(boat.sail)) == i }
+  claim every key, i in @index_by_sail { i < @boats.size and name_key(@boats[i].sail) == key }
   claim @boats.all_distinct(boat => boat.sail)
 
 pub const entry_columns: List<Text> = ["sail", "handicap"]
@@ -41,7 +39,7 @@ pub fn fleet_from(rows: [Row]) -> Fleet {
       and every i, boat in fleet.boats { is_entry_for(rows[i], boat) }
 
     sail = row.required("sail")
-    key = unicode.name_key(sail)
+    key = name_key(sail)
     if fleet.index_by_sail.get(key) is some(earlier) {
       fail row.problem("{sail} is already entered, on line {rows[earlier].line}")
     }
@@ -66,16 +64,15 @@ fn parse_handicap(text: Str) -> Handicap? { Handicap.of(try Factor.read(text)) }
 // Returns the position in `boats` of the boat that a row of another file is about.
 pub fn Fleet.find(self, row: Row) -> Size {
   claim if succeeds {
-    result < @boats.size
-      and unicode.name_key(@boats[result].sail) == unicode.name_key(row.required("sail"))
+    result < @boats.size and name_key(@boats[result].sail) == name_key(row.required("sail"))
   }
 
   claim if row.optional("sail") is some(sail) {
     every boat in @boats {
-      if unicode.name_key(boat.sail) == unicode.name_key(sail) { succeeds }
+      if name_key(boat.sail) == name_key(sail) { succeeds }
     }
   }
 
   sail = row.required("sail")
-  @index_by_sail.get(unicode.name_key(sail)) else fail row.problem("{sail} isn't in the entries")
+  @index_by_sail.get(name_key(sail)) else fail row.problem("{sail} isn't in the entries")
 }

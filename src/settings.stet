@@ -1,5 +1,5 @@
 // Reads the scorer's discards and penalty values, which are for every division or for one.
-import unicode
+import ./names { name_key }
 import ./points { Points, parse_penalty_points, penalty_format }
 import ./series { Code, Scoring, parse_code }
 
@@ -62,7 +62,7 @@ fn cut_name(text: Str, separator: Ascii) -> (Str?, Str) {
   if after is some(rest) { (before, rest) } else { (none, text) }
 }
 
-fn scope_of(name: Str?) -> Scope { unicode.name_key(try name) }
+fn scope_of(name: Str?) -> Scope { name_key(try name) }
 
 fn whose(name: Str?) -> Text {
   if name is some(typed) { " for {typed}" } else { "" }
@@ -70,8 +70,8 @@ fn whose(name: Str?) -> Text {
 
 // Returns the first name in a setting that isn't one of these divisions'.
 pub fn Settings.unknown_name(self, divisions: [Text]) -> Text? {
-  known = Set.of(divisions.map(name => unicode.name_key(name)))
-  copy try @names.first_where(name => not known.has(unicode.name_key(name)))
+  known = Set.of(divisions.map(name => name_key(name)))
+  copy try @names.first_where(name => not known.has(name_key(name)))
 }
 
 // A division's own settings replace the general ones, each by itself.

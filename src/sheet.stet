@@ -1,6 +1,7 @@
 // Reads a CSV file as a spreadsheet saves it or a person types it. Columns are found by heading.
 import csv
 import unicode
+import ./names { name_key }
 
 // `line` counts from 1.
 pub data BadLine { line: Int, message: Text }
@@ -22,7 +23,7 @@ fn parse_sheet(text: Str, required: [Text]) -> Sheet {
   var reader = csv.named_reader(text, ',')
   var warnings = List<BadLine>()
   check_quotes(reader.names, reader.line, edit warnings)
-  reader.rename_columns(name => unicode.name_key(name))
+  reader.rename_columns(name => name_key(name))
   for column in required {
     if not reader.names.any(name => name == column) {
       fail BadLine { line: reader.line, message: "the heading has no column named {column}" }

@@ -9,8 +9,8 @@ table Letter | spellings: Str {
   i          | "i I ı İ I\u{307} i\u{307}"
   j          | "j J"
   i_acute    | "í Í i\u{301} ı\u{301} İ\u{301}"
-  z_dot      | "ż Ż z\u{307}"
   s_cedilla  | "ş Ş S\u{327}"
+  z_dot      | "ż Ż z\u{307}"
   alpha_mark | "ά Ά"
   alpha      | "α Α"
   i_low_dot  | "ị Ị ı\u{323} İ\u{323}"
