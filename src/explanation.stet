@@ -1,4 +1,6 @@
 // Says how the scores and the ranks came about, so that a competitor can check them.
+part proofs/lenient
+
 import printf
 import unicode
 import ./clock { show_time }
@@ -6,8 +8,8 @@ import ./points { Points, show_points }
 import ./ranking { merit }
 import ./report { show_place }
 import ./scorecard { Score }
-import ./series { Boat, Code, Race }
-import ./standings { Outcome, Standing }
+import ./series { Boat, Code, Race, Scoring, Series }
+import ./standings { Outcome, Standing, is_redressed, is_row_of, racing_times }
 
 // Returns the lines about each boat's redress, and then one for each tie. They follow the table.
 pub fn footnotes(rows: [Standing], races: [Race]) -> Text {
@@ -124,7 +126,7 @@ pub fn lenient_penalties(rows: [Standing], races: [Race]) -> List<Text> {
   var warnings = List<Text>()
   for code in Code.all {
     for i, race in races {
-      if not beats_a_finisher(code, rows.map(row => row.outcomes[i])) { continue }
+      if not beats_a_finisher(code, rows, i) { continue }
       warnings.push("in race {race.number}, {code.label()} scores better than a boat that finished")
       break
     }
@@ -133,7 +135,9 @@ pub fn lenient_penalties(rows: [Standing], races: [Race]) -> List<Text> {
   warnings
 }
 
-fn beats_a_finisher(code: Code, race: [Outcome]) -> Bool {
+// `r` is the race's position.
+fn beats_a_finisher(code: Code, rows: [Standing], r: Int) -> Bool {
+  race = rows.map(row => row.outcomes[r])
   places = race.filter_map(outcome => if outcome is :placed(finish, _) {
     finish.place.points()
   } else {

@@ -60,11 +60,12 @@ fn corrected(day: Day, rating: Rating) -> Int? {
   exact / 100 + if exact % 100 >= 50 { 1 } else { 0 }
 }
 
-// `reason` is what --explain gives for the score.
+// `reason` is what --explain gives for the score. `place` is what the boat's time is worth.
 data Cell {
   tenths: Int,
   code: Str,
   reason: Text,
+  place: Int? = none,
   is_average: Bool = false,
   is_dropped: Bool = false,
 }
@@ -77,17 +78,30 @@ fn clock(seconds: Int) -> Text {
   "{seconds / 3600}:{(seconds % 3600 / 60).zero_pad(2)}:{(seconds % 60).zero_pad(2)}"
 }
 
-// DNF is given 4.5 on the command line. `boats` are those in the series, here and below.
+// Returns the places that the boat covers, if any. `boats` are those in the series, here and below.
+fn shared_places(days: Days, boats: [Int], ratings: Ratings, boat: Int) -> List<Int> {
+  order = boats.filter_map(other => corrected(days[other], ratings[other])).sorted()
+  var shared = List<Int>()
+  for i, time in order {
+    if corrected(days[boat], ratings[boat]) == time { shared.push(i + 1) }
+  }
+
+  shared
+}
+
+// DNF is given 4.5 on the command line.
 fn race_cell(days: Days, boats: [Int], ratings: Ratings, values: Values, boat: Int) -> Cell {
   usual = 10 * (boats.size + 1)
   dne_tenths = values.dne.tenths else values.dsq.tenths else usual
+  shared = shared_places(days, boats, ratings, boat)
+  place: Int? = if shared.is_empty() { none } else { 10 * shared.sum() / shared.size }
   match days[boat].effective_ruling() {
     :rdg => {
       average = penalty(0, " RDG", "the average of the races without redress")
-      return Cell { ..average, is_average: true }
+      return Cell { ..average, place, is_average: true }
     }
-    :rdg_for_two => return penalty(20, " RDG", "set by its ruling")
-    :rdg_for_nine => return penalty(90, " RDG", "set by its ruling")
+    :rdg_for_two => return Cell { ..penalty(20, " RDG", "set by its ruling"), place }
+    :rdg_for_nine => return Cell { ..penalty(90, " RDG", "set by its ruling"), place }
     :dsq => return penalty(values.dsq.tenths else usual, " DSQ", "disqualified")
     :dsq_for_seven => return penalty(70, " DSQ", "disqualified")
     :dne => return penalty(dne_tenths, " DNE", "disqualified, and not excludable")
@@ -98,17 +112,7 @@ fn race_cell(days: Days, boats: [Int], ratings: Ratings, values: Values, boat: I
   if days[boat].sailed is :absent { return penalty(usual, " DNC", "did not come") }
   :timed(elapsed) = days[boat].sailed else return penalty(45, " DNF", "did not finish")
   own = corrected(days[boat], ratings[boat]) else panic("a boat with a time has a corrected one")
-
-  var order = List<Int>(), shared = List<Int>()
-  for other in boats {
-    if corrected(days[other], ratings[other]) is some(time) { order.push(time) }
-  }
-
-  for i, time in order.sorted() {
-    if time == own { shared.push(i + 1) }
-  }
-
-  tenths = 10 * shared.sum() / shared.size
+  tenths = place else panic("a boat with a time has a place")
   reason = "{elapsed.text} x {ratings[boat].text} = {clock(own)}, "
     + if shared.size == 1 {
       "place {shared[0]}"
@@ -117,9 +121,9 @@ fn race_cell(days: Days, boats: [Int], ratings: Ratings, values: Values, boat: I
     }
 
   if days[boat].ruling is :scp {
-    Cell { tenths: tenths + 15, code: " SCP", reason: "{reason}, plus 1.5 for SCP" }
+    Cell { tenths: tenths + 15, code: " SCP", reason: "{reason}, plus 1.5 for SCP", place }
   } else {
-    Cell { tenths, code: "", reason }
+    Cell { tenths, code: "", reason, place }
   }
 }
 
@@ -296,9 +300,7 @@ fn expected_output(lines: [Line], numbers: [Int], discards: Int) -> List<Text> {
 }
 
 fn is_lenient(code: Str, race: [Cell]) -> Bool {
-  places = race
-    .filter(cell => cell.code == "" or cell.code == " SCP")
-    .map(cell => if cell.code == " SCP" { cell.tenths - 15 } else { cell.tenths })
+  places = race.filter_map(cell => cell.place)
   race.any(cell => cell.code.trim() == code and places.any(place => cell.tenths < place))
 }
 

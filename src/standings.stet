@@ -80,7 +80,7 @@ spec fn has_nothing_to_average(series: Series, entry: Int) -> Bool {
 }
 
 // The row shows the boat at position `entry`, its own outcome in each race, and the card for those.
-spec fn is_row_of(row: Standing, entry: Int, series: Series, scoring: Scoring) -> Bool {
+pub spec fn is_row_of(row: Standing, entry: Int, series: Series, scoring: Scoring) -> Bool {
   series.boats.get(entry) == row.boat
     and row.outcomes.size == series.races.size
     and (every r, race in series.races {
@@ -217,7 +217,7 @@ spec fn racing_time(boat: Boat, sailed: Result) -> Int? {
   }
 }
 
-spec fn racing_times(race: Race, boats: [Boat]) -> [Int?] {
+pub spec fn racing_times(race: Race, boats: [Boat]) -> [Int?] {
   range_list(0, min(boats.size, race.results.size)).map(i => racing_time(boats[i], race.results[i]))
 }
 
