@@ -4,9 +4,11 @@ import unicode
 const dot_above: Char = '\u{307}'
 
 // Two names have the same key if they differ only in case, in spaces at their ends, or in how an
-// accented letter was typed. Turkish pairs I with ı and İ with i, so all four count as i.
-pub fn name_key(name: Str) -> Text {
-  key = unicode.name_key(name)
+// accented letter was typed.
+pub fn name_key(name: Str) -> Text { with_one_i(unicode.name_key(name)) }
+
+// Turkish pairs I with ı and İ with i, so all four count as i.
+fn with_one_i(take key: Text) -> Text {
   if key.is_ascii() { return key }
 
   // İ has become an i and a dot, which may have other accents between them.
