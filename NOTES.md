@@ -31,6 +31,7 @@
 13. A warning never changes the standings or the exit code.
 14. Names that differ only in case, Turkish capitals included, are the same division, boat or
     column.
+15. Giving redress to a boat never removes the warning about another boat's lenient penalty.
 
 ## Other rules
 
@@ -79,7 +80,8 @@
   for DNE is used as given, even if it's below the one for DSQ, or a division has its own for DSQ.
 - Two columns with the same heading are refused, even if they'd be ignored, unless it's blank.
 - A penalty that scores better than a finisher's place in its own division is used, with a warning
-  on standard error.
+  on standard error. A boat that has a time and redress of either form is a finisher, and the
+  penalty is compared with the points of its place, not of its redress.
 - Boats that are level after both tie breaks share the rank. They're listed by sail number, as text,
   and the ranks that they cover are skipped.
 - A handicap is above 0 and below 10, with up to 6 decimals, even for a boat that never raced. A

@@ -150,6 +150,9 @@ Divisions are listed by name. If any can't be scored, the message names it, and 
   scores that aren't redress of either form, discarded or not.
 - Giving a boat redress, in place of what the times say, changes no other boat's place in a race,
   scores, discards or total. It can change their ranks in the series.
+- A penalty is found lenient in a race just if it scores better than the place of a boat with a
+  time, even one with redress. So redress for one boat never hides another's lenient penalty.
+  Turning that into a warning for each code is only tested.
 - A boat drops as many scores as it's allowed, or all that are eligible if those are fewer. It never
   drops a DNE, never keeps an eligible score that's worse than one it drops, and drops the earliest
   of equal ones.

@@ -24,10 +24,10 @@ pub fn footnotes(rows: [Standing], races: [Race]) -> Text {
 
 // They're in the order of the races. The averaged races share one note, at the first of them.
 fn redress_notes(row: Standing, races: [Race]) -> List<Text> {
-  first_averaged = row.outcomes.find(:redress(none))
+  first_averaged = row.outcomes.find_where(outcome => outcome is :redress(_, none))
   var notes = List<Text>()
   for i, outcome in row.outcomes {
-    if outcome is :redress(some(points)) {
+    if outcome is :redress(_, some(points)) {
       notes.push(set_points_note(row.boat, races[i], points))
     } else if first_averaged == i {
       notes.push(average_note(row))
@@ -115,8 +115,8 @@ fn reason_for(outcome: Outcome, boat: Boat) -> Text {
       reason
     }
     :penalized(code, _) => "{code.label()}, {code.meaning}"
-    :redress(some(_)) => "RDG, set by its ruling"
-    :redress(none) => "RDG, the average of the races without redress"
+    :redress(_, some(_)) => "RDG, set by its ruling"
+    :redress(_, none) => "RDG, the average of the races without redress"
   }
 }
 
@@ -135,16 +135,15 @@ pub fn lenient_penalties(rows: [Standing], races: [Race]) -> List<Text> {
   warnings
 }
 
-// `r` is the race's position.
+// `r` is the race's position. A boat with redress is a finisher if it took a place.
 fn beats_a_finisher(code: Code, rows: [Standing], r: Int) -> Bool {
-  race = rows.map(row => row.outcomes[r])
-  places = race.filter_map(outcome => if outcome is :placed(finish, _) {
-    finish.place.points()
-  } else {
-    none
-  })
+  require every row in rows { 0 <= r < row.outcomes.size }
+  claim result == any row in rows {
+    row.outcomes[r] is :penalized(given, points) and given == code and beats_a_row(points, rows, r)
+  }
 
-  last_place = places.max() else return false
+  race = rows.map(row => row.outcomes[r])
+  last_place = race.filter_map(outcome => outcome.place()?.points()).max() else return false
   race.any(
     outcome => outcome is :penalized(given, points) and given == code and points < last_place
   )

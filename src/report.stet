@@ -40,7 +40,7 @@ fn show_score(score: Score, outcome: Outcome) -> Text {
   text = match outcome {
     :placed(_, added) => if added > 0 { "{points} SCP" } else { points }
     :penalized(code, _) => "{points} {code.label()}"
-    :redress(_) => "{points} RDG"
+    :redress(_, _) => "{points} RDG"
   }
 
   if score.is_discarded { "({text})" } else { text }

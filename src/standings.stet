@@ -9,11 +9,21 @@ import ./series { Boat, Code, Race, Result, Scoring, Series }
 
 pub data Finish { elapsed: Elapsed, corrected: Int, place: Place }
 
-// How one boat was scored in one race. Redress with no points is an average.
+// How one boat was scored in one race. Redress with no points is an average, and a boat with
+// redress has a finish if it had a time.
 pub type Outcome =
   | placed(finish: Finish, added: Points)
   | penalized(code: Code, points: Points)
-  | redress(points: Points?)
+  | redress(finish: Finish?, points: Points?)
+
+// Returns none if the boat took no place.
+pub fn Outcome.place(self) -> Place? {
+  match self {
+    :placed(finish, _) => finish.place
+    :penalized(_, _) => none
+    :redress(finish, _) => finish?.place
+  }
+}
 
 // `outcomes` and the card's scores are in the order of the races.
 pub data Standing { rank: Place, boat: Boat, outcomes: List<Outcome>, card: Scorecard }
@@ -233,7 +243,7 @@ spec fn is_finish_of(finish: Finish, elapsed: Elapsed, boat: Boat, times: [Int?]
 
 // A penalty's value comes from its ruling, or else from the scorer, or else is the entries plus 1.
 // Only a DNE can take the value that the scorer gave another code, and only the one for DSQ.
-// Redress has its ruling's points, if there are any.
+// Redress has its ruling's points, if there are any, and the place of any time.
 spec fn is_outcome_of(
   outcome: Outcome,
   boat: Boat,
@@ -256,7 +266,10 @@ spec fn is_outcome_of(
         } else {
           10 * (times.size + 1)
         }
-    :redress(_, ruled) => outcome == :redress(ruled)
+    :redress(none, ruled) => outcome == :redress(none, ruled)
+    :redress(some(elapsed), ruled) => outcome is :redress(some(finish), points)
+      and is_finish_of(finish, elapsed, boat, times)
+      and points == ruled
   }
 }
 
@@ -273,7 +286,7 @@ fn score_race(race: Race, boats: [Boat], scoring: Scoring) -> List<Outcome> {
     :finished(_, added) => Outcome.placed(finishes[i] else panic("a finisher has a place"), added)
     :penalized(code, points) =>
       Outcome.penalized(code, points else scoring.penalty(code, boats.size))
-    :redress(_, points) => Outcome.redress(points)
+    :redress(_, points) => Outcome.redress(finishes[i], points)
   })
 }
 
@@ -340,7 +353,7 @@ spec fn is_award_for(award: Award, outcome: Outcome) -> Bool {
     }
     :penalized(:dne, points) => award == :non_excludable(points)
     :penalized(_, points) => award == :excludable(points)
-    :redress(points) => award == :redress(points)
+    :redress(_, points) => award == :redress(points)
   }
 }
 
@@ -352,6 +365,6 @@ fn Outcome.award(self) -> Award {
     :placed(finish, added) => :excludable(finish.place.points() + added)
     :penalized(:dne, points) => :non_excludable(points)
     :penalized(_, points) => :excludable(points)
-    :redress(points) => :redress(points)
+    :redress(_, points) => :redress(points)
   }
 }

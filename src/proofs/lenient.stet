@@ -1,14 +1,26 @@
 // Proves which penalties count as lenient, and that redress hides none.
 part of explanation
 
-// The points are fewer than the middle of the places that some boat's time covers.
 spec fn beats_a_place(points: Points, times: [Int?]) -> Bool {
-  any time in times {
-    time is some(own)
-      and points.units
-        < 10 * times.count(other => other is some(rival) and rival < own)
-          + 5 * (times.count(other => other is some(rival) and rival == own) + 1)
+  any time in times { beats_time(points, time, times) }
+}
+
+// The points are fewer than the middle of the places that the time covers.
+spec fn beats_time(points: Points, time: Int?, times: [Int?]) -> Bool {
+  own = time else return false
+  ahead = times.count(other => other is some(rival) and rival < own)
+  level = times.count(other => other is some(rival) and rival == own)
+  points.units < 5 * ((ahead + 1) + (ahead + level))
+}
+
+spec fn beats_a_row(points: Points, rows: [Standing], r: Int) -> Bool {
+  any row in rows {
+    row.outcomes.get(r) is some(outcome) and beats_its_place(points, outcome)
   }
+}
+
+spec fn beats_its_place(points: Points, outcome: Outcome) -> Bool {
+  outcome.place() is some(place) and points.units < 10 * place.position + 5 * (place.sharing - 1)
 }
 
 // The rows are one for each boat, with its own scores, as `standings` claims.
@@ -35,6 +47,35 @@ pub proof fn lenient_means_beating_a_place(
     row.outcomes[r] is :penalized(given, points)
       and given == code
       and beats_a_place(points, racing_times(series.races[r], series.boats))
+  }
+
+  prove every points: Points {
+    beats_a_row(points, rows, r)
+      == beats_a_place(points, racing_times(series.races[r], series.boats))
+  } by {
+    rows_have_the_places(rows, series, scoring, r, points)
+  }
+}
+
+proof fn rows_have_the_places(
+  rows: [Standing],
+  series: Series,
+  scoring: Scoring,
+  r: Int,
+  points: Points,
+) {
+  require are_rows_of(rows, series, scoring), 0 <= r < series.races.size
+  claim beats_a_row(points, rows, r)
+    == beats_a_place(points, racing_times(series.races[r], series.boats))
+
+  times = racing_times(series.races[r], series.boats)
+  prove every entry in 0..series.boats.size {
+    every row in rows {
+      if is_row_of(row, entry, series, scoring) {
+        entry < times.size
+          and beats_its_place(points, row.outcomes[r]) == beats_time(points, times[entry], times)
+      }
+    }
   }
 }
 
