@@ -297,6 +297,26 @@ test "a ruling that's typed beside a time gets a warning" with scenarios {
   })
 }
 
+test "headings of only spaces are blank, and the cells under them are ignored" with scenarios {
+  scenarios.run(main, autostart: false, () => {
+    write_file("entries", "sail, handicap, , , name\nA, 1, , , Tern\nB, 1, , , Gull\n")
+    write_file("times", "race, sail, , , elapsed\n1, A, OCS, , 1:01:00\n1, B, , , 1:00:00\n")
+    write_file("rulings", "race, sail, ruling, points, , \n")
+    stdout = """
+      2 boats, 1 race, 0 discards
+
+      Rank  Sail  Name  R1  Gross  Total
+      1     B     Gull  1       1      1
+      2     A     Tern  2       2      2
+
+      """
+    stderr =
+      "regatta: warning: times: line 2: OCS is in a column that's ignored, and isn't applied\n"
+    expect run_command(each("entries times", "entries times rulings"))
+      == CommandResult { stdout, stderr }
+  })
+}
+
 test "a series that can't be scored is refused" with scenarios {
   with_example(() => {
     expect run_command("entries times -d 4")
