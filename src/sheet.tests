@@ -138,3 +138,50 @@ test "a sheet of any width keeps every line if it's accepted, wherever its quote
 
   expect rows.map(row => cell_of(row, "id")) == List.filled_by(lines.size, id => "{id}")
 }
+
+table Padding | text: Str {
+  nothing     | ""
+  space       | " "
+  spaces      | "  "
+  tab         | "\t"
+  no_break    | "\u{a0}"
+}
+
+table Title | text: Str | column: Str? {
+  blank     | ""        | none
+  sail      | "sail"    | "sail"
+  capitals  | "SAIL"    | "sail"
+  note      | "Note"    | "note"
+}
+
+data Heading { title: Title?, padding: Padding, is_quoted: Bool }
+
+fn Heading.column(self) -> Str? { (try @title).column }
+
+fn Heading.text(self) -> Text {
+  quote = if @is_quoted { "\"" } else { "" }
+  "{quote}{@padding.text}{@title?.text else ""}{@padding.text}{quote}"
+}
+
+test "only a repeated name is refused, and every cell is kept, however the headings are spaced" (
+  headings: List<Heading>,
+) {
+  cells = List.filled_by(headings.size, i => "cell {i}")
+  text = "id{headings.map(heading => ",{heading.text()}").join("")}\n"
+    + "7{cells.map(cell => ",{cell}").join("")}\n"
+  named = headings.filter_map(heading => copy heading.column())
+  if Set.of(named).size < named.size {
+    expect read_rows(text, ["id"]) fails BadLine {
+      line: 1,
+      message: "two columns have the same name",
+    }
+
+    return
+  }
+
+  rows = read_rows(text, named)
+  expect rows[0].cells_outside(["id"]).map(found => found.1) == cells
+  for i, heading in headings {
+    if heading.column() is some(column) { expect rows[0].required(column) == cells[i] }
+  }
+}
