@@ -78,7 +78,9 @@
 - Only a value for DSQ carries over, and only to DNE, whether it's high or low. A value for DNE
   doesn't set DSQ, one for DNF sets only DNF, and one ruling's own points set no other's. A value
   for DNE is used as given, even if it's below the one for DSQ, or a division has its own for DSQ.
-- Two columns with the same heading are refused, even if they'd be ignored, unless it's blank.
+- Two columns with the same heading are refused, even if they'd be ignored, unless it's blank. A
+  heading of only spaces is blank. A file may have any number of those, and cells under them are
+  ignored cells like any other.
 - A penalty that scores better than a finisher's place in its own division is used, with a warning
   on standard error. A boat that has a time and redress of either form is a finisher, and the
   penalty is compared with the points of its place, not of its redress.

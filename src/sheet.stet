@@ -14,29 +14,40 @@ pub data Sheet { rows: List<Row>, warnings: List<BadLine> }
 
 // Other columns than the `required` ones are kept too.
 pub fn read_sheet(text: Str, required: [Text]) -> Sheet {
-  parse_sheet(text, required) catch csv.ParseError(e) {
-    fail BadLine { line: e.line, message: "{e.kind.message()}" }
-  }
+  parse_sheet(text, required) catch csv.ParseError(e) { fail csv_problem(e.line, e.kind) }
+}
+
+// The only limit on a row's cells is the number of headings.
+fn csv_problem(line: Int, kind: csv.ErrorKind) -> BadLine {
+  reported: csv.ErrorKind = if kind is :too_many_cells { :wrong_cell_count } else { kind }
+  BadLine { line, message: "{reported.message()}" }
 }
 
 fn parse_sheet(text: Str, required: [Text]) -> Sheet {
-  var reader = csv.named_reader(text, ',')
+  // A named reader would take two headings of only spaces for the same name.
+  var reader = csv.reader(text, ',')
+  headings: List<Text> = if reader.next() { reader.row } else { [] }
+
+  // Several columns may have no heading. Keys are in lower case, so none has such a name.
+  columns = Frozen.of(List.filled_by(headings.size, i => {
+    key = name_key(headings[i])
+    if key.is_empty() { "Column {i + 1}" } else { key }
+  }))
+
+  if Set.of(columns.value).size < columns.size { fail csv_problem(reader.line, :duplicate_column) }
+
   var warnings = List<BadLine>()
-  check_quotes(reader.names, reader.line, edit warnings)
-  reader.rename_columns(name => name_key(name))
+  check_quotes(headings, reader.line, edit warnings)
   for column in required {
-    if not reader.names.any(name => name == column) {
+    if not columns.has(column) {
       fail BadLine { line: reader.line, message: "the heading has no column named {column}" }
     }
   }
 
-  // Several columns may have no heading. Headings are in lower case, so none has such a name.
-  columns = Frozen.of(List.filled_by(reader.names.size, i => {
-    if reader.names[i].is_empty() { "Column {i + 1}" } else { copy reader.names[i] }
-  }))
-
   var rows = List<Row>()
+  reader.max_cells = columns.size
   while reader.next() {
+    if reader.row.size != columns.size { fail csv_problem(reader.line, :wrong_cell_count) }
     check_quotes(reader.row, reader.line, edit warnings)
     var cells = Map<Text, Text>()
     for i, cell in reader.row {
