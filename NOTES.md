@@ -2,8 +2,7 @@
 
 ## Open questions
 
-- Where does the footnote for a boat's average go among those for its redress with points? They go
-  by race, but one footnote covers all of the boat's averaged races. It's put at the first of them.
+None.
 
 ## Rules that must always hold
 
@@ -71,8 +70,8 @@
   discarded. It never gets the warning about a lenient penalty.
 - Redress with blank points is refused if the boat has redress, of either form, in every race, and
   the message names the boat. Redress with points needs no other race.
-- Each redress with points has a footnote, and a boat's averaged races share one. They're in the
-  order of the table and then by race, before the footnotes for ties.
+- Each redress with points has a footnote, and a boat's averaged races share one, at the first of
+  them. They're in the order of the table and then by race, before the footnotes for ties.
 - Penalty scores count toward a redress average, even a DNE or a DNC.
 - SCP is refused for a boat with no time. Its score isn't capped at a DNF's.
 - Only a value for DSQ carries over, and only to DNE, whether it's high or low. A value for DNE
