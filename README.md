@@ -207,13 +207,14 @@ divisions, this is about each division's own lines:
   as the entries, the times or the rulings.
 - All the printed text. The table, the footnotes and the working are compared, apart from spacing,
   with a separate plain model on drawn series of four boats. So are the warnings for lenient
-  penalties, and for rulings in ignored columns.
+  penalties, and for rulings in ignored columns. Drawn notes, in any order of columns, check which
+  codes and numbers get a warning, and that it changes neither the standings nor the exit code.
 - That each division is printed once, in order and with the right spelling. Drawn divisions are
   compared with the model, and byte for byte with a run of each one's own lines and settings.
 - Size: 2,000 boats over 100 races are scored correctly, with no divisions and in 1, 40 or 2,000.
-  So are 200,000 rulings of redress with points. No test times that, but by hand each takes about a
-  second or less. The time grows with the square of the largest division, to 3 seconds for 8,000
-  boats, or 13 if they're all level.
+  So are 200,000 rulings of redress with points, with or without two warnings each. No test times
+  that, but by hand each takes about a second or less. The time grows with the square of the largest
+  division, to 3 seconds for 8,000 boats, or 13 if they're all level.
 
 **Checked at run time:** indexes, the overflow of sums, and that each race has a result for every
 boat. The proofs are about runs that these checks don't stop.

@@ -67,3 +67,12 @@ awk -v boats="$boats" -v races="$races" '
     exit 1
   }
 ' redressed
+
+# Each of those rulings has a number after its points and a code in a note, and both get a warning.
+awk 'NR == 1 { print $0 ", , "; next } { print $0 ",5,protest upheld (dsq)" }' rulings.csv > noted.csv
+"$PROGRAM" entries.csv times.csv noted.csv --discards 10 --explain > noted 2> warnings
+cmp redressed noted
+for text in 5 DSQ; do
+  count=$(grep -c ": $text is in a column that's ignored" warnings)
+  [ "$count" = $((boats * races)) ] || { echo "$count warnings about $text"; exit 1; }
+done
