@@ -9,7 +9,7 @@ pub fn name_key(name: Str) -> Text { with_one_i(unicode.name_key(name)) }
 
 // Turkish pairs I with ı and İ with i, so all four count as i.
 fn with_one_i(take key: Text) -> Text {
-  if key.is_ascii() { return key }
+  if not key.contains("ı") and not key.contains("\u{307}") { return key }
 
   // İ has become an i and a dot, which may have other accents between them.
   var plain = "", is_on_i = false
@@ -24,3 +24,7 @@ fn with_one_i(take key: Text) -> Text {
 expect name_key("Σκάφη") != name_key("ΣΚΑΦΗ")
 expect name_key("Class 1") != name_key("Class  1")
 expect name_key("Große é") == name_key(" GROSSE É ")
+
+test "the four are one letter in any name" (before: Text, after: Text) {
+  expect name_key("{before}{each("I", "İ", "ı")}{after}") == name_key("{before}i{after}")
+}
