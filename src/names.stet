@@ -14,7 +14,7 @@ fn with_one_i(take key: Text) -> Text {
   // İ has become an i and a dot, which may have other accents between them.
   var plain = "", is_on_i = false
   for c in unicode.nfd(key).replace("ı", "i").chars {
-    if unicode.category(c) is not :nonspacing_mark { is_on_i = c == 'i' }
+    if unicode.category(c) is not :nonspacing_mark | :spacing_mark { is_on_i = c == 'i' }
     if not (is_on_i and c == dot_above) { plain.push_char(c) }
   }
 
@@ -24,6 +24,7 @@ fn with_one_i(take key: Text) -> Text {
 expect name_key("Σκάφη") != name_key("ΣΚΑΦΗ")
 expect name_key("Class 1") != name_key("Class  1")
 expect name_key("Große é") == name_key(" GROSSE É ")
+expect name_key("İ\u{1715}") == name_key("i\u{1715}")  // This spacing mark sorts before the dot.
 
 test "the four are one letter in any name" (before: Text, after: Text) {
   expect name_key("{before}{each("I", "İ", "ı")}{after}") == name_key("{before}i{after}")
