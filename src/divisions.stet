@@ -189,6 +189,9 @@ pub fn lines_by_division(take rows: List<Row>, divisions: [Division]) -> List<Li
     sail = row.required("sail")
     i = division_by_sail.get(name_key(sail)) else fail row.problem("{sail} isn't in the entries")
     check_division(row, divisions[i])
+
+    // Without this step, it takes a long search to show that no other division gets the line.
+    prove every j, division in divisions { is_about(row, division) == (j == i) }
     lines[i].push(row)
   }
 
