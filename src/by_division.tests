@@ -1,41 +1,16 @@
 // Runs the real main on entries that have divisions.
-import server/scenarios { CommandResult, run_command, write_file }
-import ./main as command
-
-// Scores the files that have these lines below their headings, and returns what the command did.
-fn score(entries: Str, times: Str, rulings: Str = "", options: Str = "") -> CommandResult {
-  score_files(
-    "sail,handicap,division\n{entries}",
-    "race,sail,elapsed\n{times}",
-    "race,sail,ruling,points\n{rulings}",
-    options,
-  )
-}
-
-fn score_files(entries: Str, times: Str, rulings: Str, options: Str = "") -> CommandResult {
-  var result = CommandResult {}
-  scenarios.run(command.main, autostart: false, () => {
-    write_file("entries", entries)
-    write_file("times", times)
-    write_file("rulings", rulings)
-    result = run_command("entries times rulings {options}")
-  })
-
-  result
-}
-
-fn refusal(exit_code: u8, message: Str) -> CommandResult {
-  CommandResult { exit_code, stderr: "regatta: {message}\n" }
-}
-
-const no_rulings = "race,sail,ruling,points\n"
+import server/scenarios { CommandResult }
+import ./support/command { Files, divided_entries_file, refusal, rulings_file, times_file }
 
 // The cruisers have no race 2.
-const club_entries = "C1,1,Cruisers\nC2,1,Cruisers\nF1,1,Fast\nF2,1,Fast\nF3,1,Fast\n"
+const club_entries =
+  divided_entries_file("C1,1,Cruisers\nC2,1,Cruisers\nF1,1,Fast\nF2,1,Fast\nF3,1,Fast\n")
 
-const club_times = "1,C1,1:30:00\n1,C2,1:31:00\n1,F1,0:40:00\n1,F2,0:41:00\n1,F3,0:42:00\n"
-  + "2,F1,0:42:00\n2,F2,0:40:00\n2,F3,0:41:00\n"
-  + "3,C1,DNF\n3,C2,1:35:00\n3,F1,0:41:00\n3,F2,0:42:00\n3,F3,0:40:00\n"
+const club_times = times_file(
+  "1,C1,1:30:00\n1,C2,1:31:00\n1,F1,0:40:00\n1,F2,0:41:00\n1,F3,0:42:00\n"
+    + "2,F1,0:42:00\n2,F2,0:40:00\n2,F3,0:41:00\n"
+    + "3,C1,DNF\n3,C2,1:35:00\n3,F1,0:41:00\n3,F2,0:42:00\n3,F3,0:40:00\n"
+)
 
 test "each division has its own places, default penalty and column widths" with scenarios {
   entries =
@@ -67,13 +42,13 @@ test "each division has its own places, default penalty and column widths" with 
     3     F3          4 DNF  2       6      6
 
     """
-  expect score_files(entries, times, no_rulings) == CommandResult { stdout }
+  expect Files(entries, times).score() == CommandResult { stdout }
 }
 
 test "each division has its own races and working, and one with no races has one line"
     with scenarios {
-  entries = "S1,0.9,Slow\nJ1,0.6,Juniors\nF1,1.1,Fast\n"
-  times = "1,F1,0:50:00\n2,F1,RET\n2,S1,1:00:00\n4,S1,1:10:00\n"
+  entries = divided_entries_file("S1,0.9,Slow\nJ1,0.6,Juniors\nF1,1.1,Fast\n")
+  times = times_file("1,F1,0:50:00\n2,F1,RET\n2,S1,1:00:00\n4,S1,1:10:00\n")
   stdout = """
     Fast: 1 boat, 2 races, 1 discard (in parentheses)
 
@@ -98,49 +73,53 @@ test "each division has its own races and working, and one with no races has one
       Total: 1 = 1
 
     """
-  expect score(entries, times, options: "-d 1 -e") == CommandResult { stdout }
+  expect Files(entries, times).score("-d 1 -e") == CommandResult { stdout }
 }
 
 test "a times file with no lines is refused, even with divisions" with scenarios {
-  result = score("C1,1,Cruisers\nC2,1,Cruisers\nF1,1,Fast\nF2,1,Fast\n", "")
+  entries = divided_entries_file("C1,1,Cruisers\nC2,1,Cruisers\nF1,1,Fast\nF2,1,Fast\n")
+  times = times_file("")
+  result = Files(entries, times).score()
   expect result.exit_code == 1 and result.stdout == ""
   expect result.stderr.starts_with("regatta: times: ")
 }
 
 test "a boat with no division is refused, if another has one" with scenarios {
-  expect score("C1,1,Cruisers\nC2,1,\nF1,1,Fast\n", "1,C1,1:30:00\n1,F1,0:40:00\n")
-    == refusal(1, "entries: line 3: the division is blank")
+  entries = divided_entries_file("C1,1,Cruisers\nC2,1,\nF1,1,Fast\n")
+  times = times_file("1,C1,1:30:00\n1,F1,0:40:00\n")
+  expect Files(entries, times).score() == refusal(1, "entries: line 3: the division is blank")
 }
 
 test "a ruling for a race that only another division had is refused" with scenarios {
-  expect score(club_entries, club_times, "2,F1,DSQ,\n2,C1,RDG,\n")
+  expect Files(club_entries, club_times, rulings_file("2,F1,DSQ,\n2,C1,RDG,\n")).score()
     == refusal(1, "rulings: line 3: race 2 isn't in the times for Cruisers")
 }
 
 test "a ruling for a division that hasn't raced is refused" with scenarios {
-  expect score("{club_entries}J1,1,Juniors\n", club_times, "1,J1,DNC,\n")
+  expect Files("{club_entries}J1,1,Juniors\n", club_times, rulings_file("1,J1,DNC,\n")).score()
     == refusal(1, "rulings: line 2: race 1 isn't in the times for Juniors")
 }
 
 test "a time or a ruling that names another division is refused" with scenarios {
-  entries = "sail,handicap,division\n{club_entries}"
   times = "race,sail,elapsed,division\n1,F1,0:40:00,fast\n"
   rulings = "race,sail,ruling,points,division\n1,F1,DSQ,,\n"
   problem = "line 3: the division \"Cruisers\" isn't F2's, which is Fast"
   expect if each(true, false) {
-    score_files(entries, "{times}1,F2,DNF,Cruisers\n", rulings) == refusal(1, "times: {problem}")
+    Files(club_entries, "{times}1,F2,DNF,Cruisers\n", rulings).score()
+      == refusal(1, "times: {problem}")
   } else {
-    score_files(entries, times, "{rulings}1,F2,DSQ,,Cruisers\n") == refusal(1, "rulings: {problem}")
+    Files(club_entries, times, "{rulings}1,F2,DSQ,,Cruisers\n").score()
+      == refusal(1, "rulings: {problem}")
   }
 }
 
 test "discards that leave one division no race name it, and none is printed" with scenarios {
-  expect score(club_entries.replace("Cruisers", "Yachts"), club_times, options: "-d 2")
+  expect Files(club_entries.replace("Cruisers", "Yachts"), club_times).score("-d 2")
     == refusal(1, "Yachts: --discards 2 would leave no race to count, in a series of 2")
 }
 
 test "another division's races give no average for redress" with scenarios {
-  expect score(club_entries, club_times, "1,C1,RDG,\n3,C1,RDG,\n")
+  expect Files(club_entries, club_times, rulings_file("1,C1,RDG,\n3,C1,RDG,\n")).score()
     == refusal(1, "Cruisers: C1 has redress in every race, so there's no other race to average")
 }
 
@@ -150,14 +129,14 @@ test "a penalty is only lenient beside the finishers of its own division" with s
     ("1", ""),
     ("0.9", "regatta: warning: Cruisers: in race 3, DNF scores better than a boat that finished\n"),
   )
-  result = score(club_entries, club_times, options: "-p DNF={points}")
+  result = Files(club_entries, club_times).score("-p DNF={points}")
   expect result.exit_code == 0 and result.stderr == stderr
 }
 
 test "a division's name isn't taken for a ruling, and hides no note's warning" with scenarios {
   entries = "sail,handicap,division\nA,1,OCS\nB,1,NSC juniors\n"
   times = "race,sail,elapsed,division,note\n1,A,1:00:00,OCS,OCS\n1,B,1:00:00,NSC juniors,DSQ\n"
-  expect score_files(entries, times, no_rulings).stderr == """
+  expect Files(entries, times).score().stderr == """
     regatta: warning: times: line 2: OCS is in a column that's ignored, and isn't applied
     regatta: warning: times: line 3: DSQ is in a column that's ignored, and isn't applied
 
@@ -167,14 +146,16 @@ test "a division's name isn't taken for a ruling, and hides no note's warning" w
 test "if no boat names a division, the column is ignored in every file" with scenarios {
   entries = "sail,handicap,division\nA,1,\nB,1,\n"
   times = "race,sail,elapsed,division\n1,A,1:00:00,Fast\n1,B,1:01:00,OCS\n"
-  result = score_files(entries, times, no_rulings)
+  result = Files(entries, times).score()
   expect result.exit_code == 0 and result.stdout.starts_with("2 boats, 1 race, 0 discards\n")
   expect result.stderr
     == "regatta: warning: times: line 3: OCS is in a column that's ignored, and isn't applied\n"
 }
 
 test "a division's name can't send codes to the terminal" with scenarios {
-  result = score("A,1,X\u{1b}[2J\nB,1,X\u{1b}[2J\n", "1,A,1:00:00\n", options: "-p DNC=0.5")
+  entries = divided_entries_file("A,1,X\u{1b}[2J\nB,1,X\u{1b}[2J\n")
+  times = times_file("1,A,1:00:00\n")
+  result = Files(entries, times).score("-p DNC=0.5")
   expect result.stdout.starts_with("X\u{fffd}[2J: 2 boats, ")
   expect result.stderr.starts_with("regatta: warning: X\u{fffd}[2J: in race 1, ")
 }
@@ -201,12 +182,13 @@ test "a division has its own discards, redress and ties" with scenarios {
 
     """
   options = each("-d cruisers=0 -d 1", "-d 1 --discards=CRUISERS=0", "-d Fast=1")
-  expect score(club_entries, club_times, "3,C1,RDG,\n", options) == CommandResult { stdout }
+  expect Files(club_entries, club_times, rulings_file("3,C1,RDG,\n")).score(options)
+    == CommandResult { stdout }
 }
 
 test "redress with points has its footnote in its own division" with scenarios {
-  entries = "C1,1,Cruisers\nC2,1,Cruisers\nF1,1,Fast\nF2,1,Fast\n"
-  times = "1,C1,1:30:00\n1,C2,DNS\n1,F1,0:40:00\n1,F2,0:41:00\n"
+  entries = divided_entries_file("C1,1,Cruisers\nC2,1,Cruisers\nF1,1,Fast\nF2,1,Fast\n")
+  times = times_file("1,C1,1:30:00\n1,C2,DNS\n1,F1,0:40:00\n1,F2,0:41:00\n")
   stdout = """
     Cruisers: 2 boats, 1 race, 0 discards
 
@@ -223,14 +205,18 @@ test "redress with points has its footnote in its own division" with scenarios {
     2     F2          2       2      2
 
     """
-  expect score(entries, times, "1,C2,RDG,1.5\n") == CommandResult { stdout }
+  expect Files(entries, times, rulings_file("1,C2,RDG,1.5\n")).score() == CommandResult { stdout }
 }
 
 test "a division has its own penalty values, even with = in its name" with scenarios {
-  entries = "A,1,PY<=1100\nB,1,PY<=1100\nC,1,PY<=1100\nD,1,PY<=1100\n"
-    + "W,1,PY>1100\nX,1,PY>1100\nY,1,PY>1100\nZ,1,PY>1100\n"
-  times = "1,A,0:40:00\n1,B,0:41:00\n1,C,0:42:00\n1,D,DNF\n"
-    + "1,W,0:50:00\n1,X,0:51:00\n1,Y,0:52:00\n1,Z,DNF\n"
+  entries = divided_entries_file(
+    "A,1,PY<=1100\nB,1,PY<=1100\nC,1,PY<=1100\nD,1,PY<=1100\n"
+      + "W,1,PY>1100\nX,1,PY>1100\nY,1,PY>1100\nZ,1,PY>1100\n"
+  )
+  times = times_file(
+    "1,A,0:40:00\n1,B,0:41:00\n1,C,0:42:00\n1,D,DNF\n"
+      + "1,W,0:50:00\n1,X,0:51:00\n1,Y,0:52:00\n1,Z,DNF\n"
+  )
   options = "-p 'py<=1100:DSQ=12' -p DSQ=8 -p DNF=7 -p 'PY>1100:DNF=1.5'"
   stdout = """
     PY<=1100: 4 boats, 1 race, 0 discards
@@ -251,11 +237,12 @@ test "a division has its own penalty values, even with = in its name" with scena
 
     """
   stderr = "regatta: warning: PY>1100: in race 1, DNF scores better than a boat that finished\n"
-  expect score(entries, times, "1,A,DNE,\n1,W,DNE,\n", options) == CommandResult { stdout, stderr }
+  expect Files(entries, times, rulings_file("1,A,DNE,\n1,W,DNE,\n")).score(options)
+    == CommandResult { stdout, stderr }
 }
 
 test "an option can name a division that hasn't raced, or that starts with a dash" with scenarios {
-  result = score("{club_entries}J1,1,-J\n", club_times, options: "-d -j=9 -p -j:DNF=3")
+  result = Files("{club_entries}J1,1,-J\n", club_times).score("-d -j=9 -p -j:DNF=3")
   expect result.exit_code == 0
     and result.stdout.starts_with("-J: 1 boat, no races yet\n\nCruisers: ")
 }
@@ -263,18 +250,19 @@ test "an option can name a division that hasn't raced, or that starts with a das
 test "an option for a division that no boat is in exits with 2" with scenarios {
   entries = each(club_entries, club_entries.replace("Cruisers", "").replace("Fast", ""))
   name = each("Cruiser", "")
-  expect score(entries, club_times, options: each("-d {name}=1", "-p {name}:DNF=3"))
+  expect Files(entries, club_times).score(each("-d {name}=1", "-p {name}:DNF=3"))
     == refusal(2, "an option names the division \"{name}\", but no boat is in it")
 }
 
 test "the same setting twice for a division exits with 2" with scenarios {
-  expect score(club_entries, club_times, options: "-d Fast=1 -d fast=1")
+  expect Files(club_entries, club_times).score("-d Fast=1 -d fast=1")
     == refusal(2, "--discards was given twice for fast")
 }
 
 test "a Turkish division has one table, and an option can name it in any case" with scenarios {
-  entries = "A,1,Yarış\nB,1,YARIŞ\nC,1,Gezgin\nD,1,GEZGİN\n"
-  times = "1,A,1:01:00\n1,B,1:00:00\n1,C,1:00:00\n1,D,1:01:00\n2,A,1:01:00\n2,B,1:00:00\n"
+  entries = divided_entries_file("A,1,Yarış\nB,1,YARIŞ\nC,1,Gezgin\nD,1,GEZGİN\n")
+  times =
+    times_file("1,A,1:01:00\n1,B,1:00:00\n1,C,1:00:00\n1,D,1:01:00\n2,A,1:01:00\n2,B,1:00:00\n")
   stdout = """
     GEZGİN: 2 boats, 1 race, 0 discards
 
@@ -289,7 +277,7 @@ test "a Turkish division has one table, and an option can name it in any case" w
     2     A           (2)  2       4      2
 
     """
-  expect score(entries, times, options: "-d yarış=1") == CommandResult { stdout }
+  expect Files(entries, times).score("-d yarış=1") == CommandResult { stdout }
 }
 
 test "Turkish capitals match in sail numbers and headings" with scenarios {
@@ -303,7 +291,7 @@ test "Turkish capitals match in sail numbers and headings" with scenarios {
     2     B            2       2      2
 
     """
-  expect score_files(entries, times, no_rulings) == CommandResult { stdout }
+  expect Files(entries, times).score() == CommandResult { stdout }
 }
 
 const example_entries: [u8] = embed "../example/divisions/entries.csv"
@@ -327,10 +315,5 @@ test "the example in README.md" with scenarios {
     Juniors: 1 boat, no races yet
 
     """
-  expect score_files(
-    example_entries.utf8_lossy(),
-    example_times.utf8_lossy(),
-    no_rulings,
-    "-d Fast=1",
-  ) == CommandResult { stdout }
+  expect Files(example_entries, example_times).score("-d Fast=1") == CommandResult { stdout }
 }

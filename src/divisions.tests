@@ -1,4 +1,4 @@
-import ./helpers { read_rows }
+import ./support/readers { read_rows }
 
 fn divisions_of(lines: Str) -> List<Division> {
   divisions_from(read_rows("sail,handicap,division\n{lines}", []))

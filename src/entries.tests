@@ -1,4 +1,4 @@
-import ./helpers { read_entries }
+import ./support/readers { read_entries }
 
 test "an entry has a sail number, a handicap and perhaps a name" {
   expect read_entries("sail,name,helm,handicap\nGBR 7,Tern,Ann,0.953\n12,,Bo,1\n").boats == [

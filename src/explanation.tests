@@ -1,4 +1,4 @@
-import ./helpers { read_entries, read_times }
+import ./support/readers { read_entries, read_times }
 import ./series { Result, Scoring, Series }
 import ./standings { standings }
 

@@ -1,25 +1,13 @@
 // Runs the real main on rulings of redress that give their own points.
-import server/scenarios { CommandResult, run_command, write_file }
-import ./main as command
+import server/scenarios { CommandResult }
+import ./support/command { Files, entries_file, refusal, rulings_file, times_file }
 
-const two_boats = "sail,handicap\nA,1\nB,1\n"
-const three_boats = "sail,handicap\nA,1\nB,1\nC,1\n"
-
-// `times` and `rulings` are the lines below those files' headings.
-fn score(entries: Str, times: Str, rulings: Str, options: Str = "") -> CommandResult {
-  var result = CommandResult {}
-  scenarios.run(command.main, autostart: false, () => {
-    write_file("entries", entries)
-    write_file("times", "race,sail,elapsed\n{times}")
-    write_file("rulings", "race,sail,ruling,points\n{rulings}")
-    result = run_command("entries times rulings {options}")
-  })
-
-  result
-}
+const two_boats = entries_file("A,1\nB,1\n")
+const three_boats = entries_file("A,1\nB,1\nC,1\n")
 
 test "the boat scores its points and keeps its place, with no warning" with scenarios {
-  times = "1,A,1:00:00\n1,B,1:01:00\n1,C,1:02:00\n2,A,1:00:00\n2,B,1:20:00\n2,C,1:25:00\n"
+  times =
+    times_file("1,A,1:00:00\n1,B,1:01:00\n1,C,1:02:00\n2,A,1:00:00\n2,B,1:20:00\n2,C,1:25:00\n")
   stdout = """
     3 boats, 2 races, 0 discards
 
@@ -31,13 +19,15 @@ test "the boat scores its points and keeps its place, with no warning" with scen
     B's redress in race 2 was set at 1 by its ruling.
 
     """
-  expect score(three_boats, times, "2,B,RDG,1\n") == CommandResult { stdout }
+  expect Files(three_boats, times, rulings_file("2,B,RDG,1\n")).score() == CommandResult { stdout }
 }
 
 test "the points replace a code or a missing line, and can be discarded" with scenarios {
-  times = "1,A,1:00:00\n1,B,1:01:00\n1,C,DNF\n"
-    + "2,A,1:00:00\n2,B,1:01:00\n2,C,0:59:00\n"
-    + "10,A,1:00:00\n10,B,1:01:00\n"
+  times = times_file(
+    "1,A,1:00:00\n1,B,1:01:00\n1,C,DNF\n"
+      + "2,A,1:00:00\n2,B,1:01:00\n2,C,0:59:00\n"
+      + "10,A,1:00:00\n10,B,1:01:00\n"
+  )
   stdout = """
     3 boats, 3 races, 1 discard (in parentheses)
 
@@ -50,12 +40,12 @@ test "the points replace a code or a missing line, and can be discarded" with sc
     C's redress in race 10 was set at 2.5 by its ruling.
 
     """
-  expect score(three_boats, times, "10,C,RDG,2.5\n1,C,RDG,1.5\n", "-d 1")
+  expect Files(three_boats, times, rulings_file("10,C,RDG,2.5\n1,C,RDG,1.5\n")).score("-d 1")
     == CommandResult { stdout }
 }
 
 test "the points need no other race, and the working gives their reason" with scenarios {
-  times = "1,A,1:00:00\n1,B,RET\n"
+  times = times_file("1,A,1:00:00\n1,B,RET\n")
   stdout = """
     2 boats, 1 race, 0 discards
 
@@ -75,11 +65,12 @@ test "the points need no other race, and the working gives their reason" with sc
       Total: 1 = 1
 
     """
-  expect score(two_boats, times, "1,B,RDG,1\n", "-e") == CommandResult { stdout }
+  expect Files(two_boats, times, rulings_file("1,B,RDG,1\n")).score("-e")
+    == CommandResult { stdout }
 }
 
 test "the points replace a better finish, and count in a tie break" with scenarios {
-  times = "1,A,1:00:00\n1,B,1:01:00\n1,C,1:02:00\n2,A,1:00:00\n2,B,DNF\n2,C,1:02:00\n"
+  times = times_file("1,A,1:00:00\n1,B,1:01:00\n1,C,1:02:00\n2,A,1:00:00\n2,B,DNF\n2,C,1:02:00\n")
   stdout = """
     3 boats, 2 races, 0 discards
 
@@ -93,13 +84,15 @@ test "the points replace a better finish, and count in a tie break" with scenari
     A beats C, also on 5, by counted scores from best to worst: 1, 4 against 2, 3.
 
     """
-  expect score(three_boats, times, "1,A,RDG,4\n2,B,RDG,\n") == CommandResult { stdout }
+  expect Files(three_boats, times, rulings_file("1,A,RDG,4\n2,B,RDG,\n")).score()
+    == CommandResult { stdout }
 }
 
 test "a boat's footnotes go by race, and its average leaves out redress with points"
     with scenarios {
-  times = "1,A,DNF\n2,A,DNF\n3,A,DNF\n4,A,DNF\n5,A,1:00:00\n"
-  result = score(two_boats, times, "4,A,RDG,\n3,A,RDG,2\n2,A,RDG,\n1,A,RDG,7\n")
+  times = times_file("1,A,DNF\n2,A,DNF\n3,A,DNF\n4,A,DNF\n5,A,1:00:00\n")
+  result =
+    Files(two_boats, times, rulings_file("4,A,RDG,\n3,A,RDG,2\n2,A,RDG,\n1,A,RDG,7\n")).score()
   expect result.stdout.ends_with("""
 
 
@@ -111,31 +104,31 @@ test "a boat's footnotes go by race, and its average leaves out redress with poi
 }
 
 test "an average is refused if the only other race has redress with points" with scenarios {
-  stderr = "regatta: A has redress in every race, so there's no other race to average\n"
-  expect score(two_boats, "1,A,DNF\n2,A,DNF\n", "1,A,RDG,2\n2,A,RDG,\n")
-    == CommandResult { exit_code: 1, stderr }
+  times = times_file("1,A,DNF\n2,A,DNF\n")
+  expect Files(two_boats, times, rulings_file("1,A,RDG,2\n2,A,RDG,\n")).score()
+    == refusal(1, "A has redress in every race, so there's no other race to average")
 }
 
 test "points outside the limits are refused by file and line" with scenarios {
-  times = "1,A,1:00:00\n1,B,1:01:00\n1,C,1:02:00\n"
-  stderr =
-    "regatta: rulings: line 3: the points \"2.25\" isn't a number above 0 and up to 1000000, "
-      + "with at most 1 decimal\n"
-  expect score(three_boats, times, "1,A,RDG,2\n1,B,RDG,2.25\n")
-    == CommandResult { exit_code: 1, stderr }
+  times = times_file("1,A,1:00:00\n1,B,1:01:00\n1,C,1:02:00\n")
+  message = "rulings: line 3: the points \"2.25\" isn't a number above 0 and up to 1000000, "
+    + "with at most 1 decimal"
+  expect Files(three_boats, times, rulings_file("1,A,RDG,2\n1,B,RDG,2.25\n")).score()
+    == refusal(1, message)
 }
 
 const four_boats = "{three_boats}D,1\n"
 const lenient_dnf = "regatta: warning: in race 1, DNF scores better than a boat that finished\n"
 
 test "a penalty that beats a finisher with redress still gets its warning" with scenarios {
-  times = "1,A,1:00:00\n1,B,1:01:00\n1,C,1:02:00\n1,D,DNF\n2,C,1:00:00\n"
-  result = score(four_boats, times, each("", "1,C,RDG,3\n", "1,C,RDG,\n"), "-p DNF=2")
+  times = times_file("1,A,1:00:00\n1,B,1:01:00\n1,C,1:02:00\n1,D,DNF\n2,C,1:00:00\n")
+  result =
+    Files(four_boats, times, rulings_file(each("", "1,C,RDG,3\n", "1,C,RDG,\n"))).score("-p DNF=2")
   expect result.exit_code == 0 and result.stderr == lenient_dnf
 }
 
 test "a penalty is compared with the finisher's place, and not its redress" with scenarios {
-  times = "1,A,1:00:00\n1,B,1:01:00\n1,C,1:02:00\n1,D,DNF\n"
+  times = times_file("1,A,1:00:00\n1,B,1:01:00\n1,C,1:02:00\n1,D,DNF\n")
   stdout = """
     4 boats, 1 race, 0 discards
 
@@ -148,7 +141,7 @@ test "a penalty is compared with the finisher's place, and not its redress" with
     C's redress in race 1 was set at 1.5 by its ruling.
 
     """
-  expect score(four_boats, times, "1,C,RDG,1.5\n", "-p DNF=2.5")
+  expect Files(four_boats, times, rulings_file("1,C,RDG,1.5\n")).score("-p DNF=2.5")
     == CommandResult { stdout, stderr: lenient_dnf }
-  expect score(four_boats, times, "1,C,RDG,9\n", "-p DNF=3").stderr == ""
+  expect Files(four_boats, times, rulings_file("1,C,RDG,9\n")).score("-p DNF=3").stderr == ""
 }

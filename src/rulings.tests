@@ -1,4 +1,4 @@
-import ./helpers { read_entries, read_rows, read_times }
+import ./support/readers { read_entries, read_rows, read_times }
 import ./sheet { BadLine }
 
 // Returns race 1's results. Before the rulings, A finished in a minute and B didn't finish.

@@ -1,4 +1,4 @@
-import ./helpers { read_rows }
+import ./support/readers { read_rows }
 
 test "columns are found by heading, in any order and any case" {
   rows = read_rows("\u{feff}Name, SAIL \r\n\"Wind, Rain\", 7 \r\n", ["sail"])
@@ -25,7 +25,7 @@ test "a file with the wrong shape is refused" {
   }
 }
 
-fn refusal(text: Str) -> Text? {
+fn problem_in(text: Str) -> Text? {
   _ = read_rows(text, ["a", "b"]) catch e { return "line {e.line}: {e.message}" }
   none
 }
@@ -38,7 +38,8 @@ test "stray quotes can't hide the lines between them" {
     ("note,a,b\n\",1,2\n\",3,4\n", 2),
     ("a,b,\"note\n1,2,wet\"\n", 1),
   )
-  expect refusal(text) == "line {line}: a quote here runs on into the next line, and would hide it"
+  expect problem_in(text)
+    == "line {line}: a quote here runs on into the next line, and would hide it"
 }
 
 test "nor can dittos in several columns, or a quote that's closed on a line of its own" {
@@ -47,7 +48,7 @@ test "nor can dittos in several columns, or a quote that's closed on a line of i
     "a,b,note\n1,2,\"wet\n3,4,\ncold\"\n",
     "a,b,note\n1,2,\"\r3,4,\"\n",
   )
-  expect refusal(text) == "line 2: a quote here runs on into the next line, and would hide it"
+  expect problem_in(text) == "line 2: a quote here runs on into the next line, and would hide it"
 }
 
 test "a note can have several lines, and commas" {

@@ -1,7 +1,7 @@
 // Runs the real main on names that are typed in a different way each time they're used.
 import random
-import server/scenarios { CommandResult, run_command, write_file }
-import ./main as command
+import server/scenarios { CommandResult }
+import ./support/command { Files, refusal }
 
 // Each letter has all the ways to type it. They're in the order in which divisions are listed.
 table Letter | spellings: Str {
@@ -32,18 +32,6 @@ fn spell_heading(heading: Str, edit rng: random.Rng) -> Text {
   heading.replace("i", spell([:i], edit rng))
 }
 
-fn run(entries: Str, times: Str, rulings: Str, options: Str = "") -> CommandResult {
-  var result = CommandResult {}
-  scenarios.run(command.main, autostart: false, () => {
-    write_file("entries", entries)
-    write_file("times", times)
-    write_file("rulings", rulings)
-    result = run_command("entries times rulings {options}")
-  })
-
-  result
-}
-
 test "names with the same letters are one division, and others aren't" (drawn: [Name; 3], seed: u64)
     with scenarios {
   var rng = random.new(seed)
@@ -64,7 +52,7 @@ test "names with the same letters are one division, and others aren't" (drawn: [
   }
 
   options = "-d {spell(names[0], edit rng)}=1 -p {spell(names[0], edit rng)}:DNF=77"
-  result = run(entries, times, "race,sail,ruling,points\n", options)
+  result = Files(entries, times, "race,sail,ruling,points\n").score(options)
   expect result.exit_code == 0 and result.stderr == ""
   expect result.stdout.lines().filter(line => line.contains(" races, ")).map(line => copy line)
     == titles
@@ -81,18 +69,17 @@ test "sail numbers with the same letters are one boat, and others aren't" (
   division = each("", "Fast")
   (a, b) = (spell(first, edit rng), spell(second, edit rng))
   entries = "sail,handicap,division\n{a},1,{division}\n{b},1,{division}\n"
-  result = run(
+  result = Files(
     entries,
     "race,sail,elapsed\n1,{spell(first, edit rng)},1:00:00\n1,{spell(second, edit rng)},1:01:00\n",
     spell_heading("race,sail,ruling,points\n", edit rng) + "1,{spell(first, edit rng)},DSQ,\n",
-  )
+  ).score()
 
   if first == second {
-    stderr = "regatta: entries: line 3: {b} is already entered, on line 2\n"
-    expect result == CommandResult { exit_code: 1, stderr }
+    expect result == refusal(1, "entries: line 3: {b} is already entered, on line 2")
   } else {
     times = "race,sail,elapsed\n1,{a},1:00:00\n1,{b},1:01:00\n"
     expect result.exit_code == 0
-    expect result == run(entries, times, "race,sail,ruling,points\n1,{a},DSQ,\n")
+    expect result == Files(entries, times, "race,sail,ruling,points\n1,{a},DSQ,\n").score()
   }
 }

@@ -1,4 +1,4 @@
-import ./helpers { read_entries, read_times }
+import ./support/readers { read_entries, read_times }
 import ./sheet { BadLine }
 
 fn races(text: Str) -> List<Race> { read_times(text, read_entries("sail,handicap\nA,1\nB,1\n")) }

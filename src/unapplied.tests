@@ -1,7 +1,7 @@
 import random
-import server/scenarios { CommandResult, run_command, write_file }
-import ./helpers { read_entries, read_rows, read_times }
-import ./main as command
+import server/scenarios { CommandResult }
+import ./support/readers { read_entries, read_rows, read_times }
+import ./support/command { Files, entries_file, rulings_file, times_file }
 
 test "a sail number or a longer word that starts like a code gets no warning" {
   fleet = read_entries("sail,handicap\nNSC 7,1\n")
@@ -11,24 +11,12 @@ test "a sail number or a longer word that starts like a code gets no warning" {
     .is_empty()
 }
 
-// Scores boats A and B from these files.
-fn score(times: Str, rulings: Str = "race,sail,ruling,points\n") -> CommandResult {
-  var result = CommandResult {}
-  scenarios.run(command.main, autostart: false, () => {
-    write_file("entries", "sail,handicap\nA,1\nB,1\n")
-    write_file("times", times)
-    write_file("rulings", rulings)
-    result = run_command("entries times rulings")
-  })
-
-  result
-}
-
 fn warning(file: Str, text: Str) -> Text {
   "regatta: warning: {file}: line 2: {text} is in a column that's ignored, and isn't applied\n"
 }
 
-const one_race = "race,sail,elapsed\n1,A,1:00:00\n1,B,1:01:00\n"
+const two_boats = entries_file("A,1\nB,1\n")
+const one_race = times_file("1,A,1:00:00\n1,B,1:01:00\n")
 
 test "a code that's further into a note gets a warning, and changes no score" with scenarios {
   note = each("protest upheld: DSQ", "(DSQ)", "(dsq)")
@@ -40,7 +28,8 @@ test "a code that's further into a note gets a warning, and changes no score" wi
     2     B           2       2      2
 
     """
-  expect score("race,sail,elapsed,note\n1,A,1:00:00,{note}\n1,B,1:01:00,helmed by Margaret\n")
+  times = "race,sail,elapsed,note\n1,A,1:00:00,{note}\n1,B,1:01:00,helmed by Margaret\n"
+  expect Files(two_boats, times).score()
     == CommandResult { stdout, stderr: warning("times", "DSQ") }
 }
 
@@ -53,7 +42,8 @@ test "a code that the line has doesn't hide another in the same note" with scena
     2     A           3 DSQ      3      3
 
     """
-  expect score(one_race, "race,sail,ruling,points,note\n1,A,DSQ,,DSQ at first (dne on appeal)\n")
+  rulings = "race,sail,ruling,points,note\n1,A,DSQ,,DSQ at first (dne on appeal)\n"
+  expect Files(two_boats, one_race, rulings).score()
     == CommandResult { stdout, stderr: warning("rulings", "DNE") }
 }
 
@@ -113,8 +103,8 @@ test "each code in a note gets one warning if no letter touches it, and nothing 
 
   cell = note.map(piece => piece.text()).join("")
   stderr = seen.map(word => warning("times", word.name.upper_ascii())).join("")
-  expect score("race,note,sail,elapsed\n1,{cell},A,1:00:00\n1,,B,1:01:00\n")
-    == CommandResult { stdout: score(one_race).stdout, stderr }
+  expect Files(two_boats, "race,note,sail,elapsed\n1,{cell},A,1:00:00\n1,,B,1:01:00\n").score()
+    == CommandResult { stdout: Files(two_boats, one_race).score().stdout, stderr }
 }
 
 const two_races = "{one_race}2,A,1:00:00\n2,B,1:01:00\n"
@@ -122,8 +112,8 @@ const two_races = "{one_race}2,A,1:00:00\n2,B,1:01:00\n"
 test "points that slip into the note get a warning, and aren't guessed at" with scenarios {
   (line, note) =
     each(("1,A,RDG,", "2"), ("1,A,RDG,", "RDG 2"), ("1,A,SCP,1", "SCP 2"), ("1,A,RDG,2", "5"))
-  stdout = score(two_races, "race,sail,ruling,points\n{line}\n").stdout
-  expect score(two_races, "race,sail,ruling,points,note\n{line},{note}\n")
+  stdout = Files(two_boats, two_races, rulings_file("{line}\n")).score().stdout
+  expect Files(two_boats, two_races, "race,sail,ruling,points,note\n{line},{note}\n").score()
     == CommandResult { stdout, stderr: warning("rulings", note) }
 }
 
@@ -138,7 +128,7 @@ test "a ruling with points gets a warning in a column that's far from the points
     A's redress is the average of 1 other race, before discards: 1 / 1 gives 1.
 
     """
-  expect score(two_races, "note,race,sail,ruling,points\nRDG 2,1,A,RDG,\n")
+  expect Files(two_boats, two_races, "note,race,sail,ruling,points\nRDG 2,1,A,RDG,\n").score()
     == CommandResult { stdout, stderr: warning("rulings", "RDG 2") }
 }
 
@@ -208,14 +198,14 @@ test "a number in the rulings gets a warning just if it may be the points, in an
     }
   }
 
-  plain = score(two_races, "race,sail,ruling,points\n1,A,{ruling.name},{points.text}\n")
+  plain = Files(two_boats, two_races, rulings_file("1,A,{ruling.name},{points.text}\n")).score()
   rulings =
     "{columns.map(column => column.0).join(",")}\n{columns.map(column => column.1).join(",")}\n"
-  expect score(two_races, rulings)
+  expect Files(two_boats, two_races, rulings).score()
     == CommandResult { stdout: plain.stdout, stderr: stderr + plain.stderr }
 }
 
 test "a number in the times gets no warning, even under headings like the rulings'" with scenarios {
   times = "race,sail,elapsed,ruling,points,note\n1,A,1:00:00,,2,5\n1,B,1:01:00,,,\n"
-  expect score(times) == score(one_race)
+  expect Files(two_boats, times).score() == Files(two_boats, one_race).score()
 }
