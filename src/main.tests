@@ -46,7 +46,7 @@ test "--explain adds each boat's working" with scenarios {
 }
 
 test "the scorer gives penalties their values, and the rulings can be left out" with scenarios {
-  stdout = Files(example_entries, example_times).score("-p dnf=7.5 --penalty DNC=9").stdout
+  stdout = example().without_rulings().score("-p dnf=7.5 --penalty DNC=9").stdout
   expect stdout.contains("Dunlin      5   7.5 DNF  4      9 DNC   25.5   25.5\n")
 }
 
@@ -163,8 +163,8 @@ test "each lenient code gets one warning, for the first race in which it beats a
 }
 
 test "a penalty that beats a finisher is used, with a warning" with scenarios {
-  expect Files(example_entries, example_times).score("-p DNF=4").stderr == ""
-  result = Files(example_entries, example_times).score("-p DNF=3.9")
+  expect example().without_rulings().score("-p DNF=4").stderr == ""
+  result = example().without_rulings().score("-p DNF=3.9")
   expect result.exit_code == 0 and result.stdout.contains("3.9 DNF")
   expect result.stderr
     == "regatta: warning: in race 2, DNF scores better than a boat that finished\n"
@@ -260,7 +260,7 @@ test "headings of only spaces are blank, and the cells under them are ignored" w
 }
 
 test "a series that can't be scored is refused" with scenarios {
-  expect Files(example_entries, example_times).score("-d 4")
+  expect example().without_rulings().score("-d 4")
     == refusal(1, "--discards 4 would leave no race to count, in a series of 4")
   expect Files(example_entries, times_file("1,IRL 8,DNF\n"), rulings_file("1,IRL 8,RDG,\n")).score()
     == refusal(1, "IRL 8 has redress in every race, so there's no other race to average")

@@ -1,8 +1,8 @@
 // Compares the whole command with a slow model, which is written from the rules in README.md and
 // calls none of the program's code. The model counts points in tenths.
 import random
-import server/scenarios { CommandResult, run_command, read_file, write_file }
-import ./main as command
+import server/scenarios { CommandResult }
+import ./support/command { File, Files, ignored_warning }
 
 // There are few times and handicaps, so that boats often tie.
 table Time | seconds: Int | text: Str {
@@ -318,9 +318,9 @@ fn expected_warnings(lines: [Line], numbers: [Int], label: Str = "") -> Text {
 
 // The files
 
-fn write_shuffled(path: Str, heading: Str, take lines: List<Text>, edit rng: random.Rng) {
+fn shuffled_file(heading: Str, take lines: List<Text>, edit rng: random.Rng) -> Text {
   rng.shuffle(edit lines)
-  write_file(path, "{heading}\n{lines.join("\n")}")
+  "{heading}\n{lines.join("\n")}"
 }
 
 // Returns the lines of the times and of the rulings.
@@ -350,13 +350,16 @@ fn series_lines(races: [Days]) -> (List<Text>, List<Text>) {
   (times, rulings)
 }
 
-fn write_series(races: [Days], ratings: Ratings, seed: u64) {
+// The seed decides the order of the lines.
+fn series_files(races: [Days], ratings: Ratings, seed: u64) -> Files {
   (times, rulings) = series_lines(races)
   var rng = random.new(seed)
   entries = List.filled_by(fleet_size, boat => "{sails[boat]},{ratings[boat].text}")
-  write_shuffled("entries", "sail,handicap", entries, edit rng)
-  write_shuffled("times", "race,sail,elapsed", times, edit rng)
-  write_shuffled("rulings", "race,sail,ruling,points", rulings, edit rng)
+  Files(
+    shuffled_file("sail,handicap", entries, edit rng),
+    shuffled_file("race,sail,elapsed", times, edit rng),
+    shuffled_file("race,sail,ruling,points", rulings, edit rng),
+  )
 }
 
 fn single_spaced(text: Str) -> List<Text> {
@@ -367,22 +370,19 @@ fn check_series(races: [Days], ratings: Ratings, values: Values, discards: Int, 
   var penalties: List<Text> = ["-p DNF=4.5"]
   if values.dsq.tenths is some(tenths) { penalties.push("-p DSQ={decimal(tenths)}") }
   if values.dne.tenths is some(tenths) { penalties.push("-p DNE={decimal(tenths)}") }
-  arguments = "entries times rulings -d {discards} --explain"
-  scenarios.run(command.main, autostart: false, () => {
-    write_series(races, ratings, seed)
-    result = run_command("{arguments} {penalties.join(" ")}")
-    if ranked_lines(races, everyone, ratings, values, discards) is some(lines) {
-      numbers = List.filled_by(races.size, i => race_number(i))
-      expect result.exit_code == 0 and result.stderr == expected_warnings(lines, numbers)
-      expect single_spaced(result.stdout) == expected_output(lines, numbers, discards)
-    } else {
-      expect result.exit_code == 1 and result.stdout == ""
-    }
+  options = "-d {discards} --explain"
+  result = series_files(races, ratings, seed).score("{options} {penalties.join(" ")}")
+  if ranked_lines(races, everyone, ratings, values, discards) is some(lines) {
+    numbers = List.filled_by(races.size, i => race_number(i))
+    expect result.exit_code == 0 and result.stderr == expected_warnings(lines, numbers)
+    expect single_spaced(result.stdout) == expected_output(lines, numbers, discards)
+  } else {
+    expect result.exit_code == 1 and result.stdout == ""
+  }
 
-    write_series(races, ratings, seed +% 1)
-    reordered = run_command("{arguments} {penalties.reversed().join(" ")}")
-    expect reordered.stdout == result.stdout and reordered.exit_code == result.exit_code
-  })
+  reshuffled = series_files(races, ratings, seed +% 1)
+  reordered = reshuffled.score("{options} {penalties.reversed().join(" ")}")
+  expect reordered.stdout == result.stdout and reordered.exit_code == result.exit_code
 }
 
 type Discards = Int where 0 <= it <= 3
@@ -532,16 +532,14 @@ fn Given.options(self, name: Str? = none) -> List<Text> {
   options
 }
 
-fn run_with(options: [Text]) -> CommandResult {
-  run_command("entries times rulings --explain -p DNF=4.5 {options.join(" ")}")
-}
+const common_options = "--explain -p DNF=4.5"
 
 fn run_club(club: Club, races: [Days], seed: u64) -> CommandResult {
-  write_series(races, club.ratings, seed)
+  var files = series_files(races, club.ratings, seed)
   var rng = random.new(seed)
   entries =
     everyone.map(boat => "{sails[boat]},{club.ratings[boat].text},{club.members[boat].spelling()}")
-  write_shuffled("entries", "sail,handicap,division", entries, edit rng)
+  files.set(:entries, shuffled_file("sail,handicap,division", entries, edit rng))
 
   var options = club.general.options()
   for class in club.classes() {
@@ -549,7 +547,7 @@ fn run_club(club: Club, races: [Days], seed: u64) -> CommandResult {
   }
 
   rng.shuffle(edit options)
-  run_with(options)
+  files.score("{common_options} {options.join(" ")}")
 }
 
 type ClubRaces = List<Days> where 1 <= it.size <= 8
@@ -560,43 +558,41 @@ test "divisions match the model, in any order of lines and options" (
   seed: u64,
 ) with scenarios {
   races = without_stray_rulings(club, drawn)
-  scenarios.run(command.main, autostart: false, () => {
-    (result, reordered) = (run_club(club, races, seed), run_club(club, races, seed +% 1))
-    var output = List<Text>(), warnings = ""
-    for class in club.classes() {
-      (section, own_warnings) = expected_section(club, class, races) else {
-        // Of several boats that have nothing to average, the message names the first that was
-        // entered.
-        for refused in [result, reordered] {
-          expect refused.exit_code == 1 and refused.stdout == ""
-          expect refused.stderr.starts_with("regatta: {club.label(class)}")
-        }
-
-        return
+  (result, reordered) = (run_club(club, races, seed), run_club(club, races, seed +% 1))
+  var output = List<Text>(), warnings = ""
+  for class in club.classes() {
+    (section, own_warnings) = expected_section(club, class, races) else {
+      // Of several boats that have nothing to average, the message names the first that was
+      // entered.
+      for refused in [result, reordered] {
+        expect refused.exit_code == 1 and refused.stdout == ""
+        expect refused.stderr.starts_with("regatta: {club.label(class)}")
       }
 
-      if not output.is_empty() { output.push("") }
-      output.append(section)
-      warnings.add(own_warnings)
+      return
     }
 
-    expect result.exit_code == 0 and result.stderr == warnings
-    expect single_spaced(result.stdout) == output
-    expect reordered == result
-  })
+    if not output.is_empty() { output.push("") }
+    output.append(section)
+    warnings.add(own_warnings)
+  }
+
+  expect result.exit_code == 0 and result.stderr == warnings
+  expect single_spaced(result.stdout) == output
+  expect reordered == result
 }
 
 // Splits the files by hand, as a scorer had to, and runs the class's part with no divisions.
 fn run_alone(club: Club, class: Class, races: [Days]) -> CommandResult {
-  write_series(races, club.ratings, 0)
+  var files = series_files(races, club.ratings, 0)
   own = club.boats_in(class).map(boat => sails[boat])
-  for file in ["entries", "times", "rulings"] {
-    lines = file_lines(file)
+  for file in File.all {
+    lines = files.lines(file)
     kept = lines[1..].filter(line => line.split(',').any(cell => own.has(cell)))
-    write_file(file, "{lines[0]}\n{kept.join("\n")}")
+    files.set(file, "{lines[0]}\n{kept.join("\n")}")
   }
 
-  run_with(club.given_to(class).options())
+  files.score("{common_options} {club.given_to(class).options().join(" ")}")
 }
 
 test "each division that has raced is printed once, exactly as it would be alone" (
@@ -606,58 +602,51 @@ test "each division that has raced is printed once, exactly as it would be alone
   seed: u64,
 ) with scenarios {
   ruled: List<Days> = if has_stray_rulings { races } else { without_stray_rulings(club, races) }
-  scenarios.run(command.main, autostart: false, () => {
-    together = run_club(club, ruled, seed)
-    var sections = List<Text>(), is_refused = ruled != without_stray_rulings(club, ruled)
-    for class in club.classes() {
-      boats = club.boats_in(class)
-      if ruled.any(days => has_raced(days, boats)) {
-        alone = run_alone(club, class, ruled)
-        if alone.exit_code != 0 { is_refused = true }
-        sections.push(club.label(class) + alone.stdout)
-      } else {
-        sections.push("{club.label(class)}{boats.size} boat{plural(boats.size)}, no races yet\n")
-      }
+  together = run_club(club, ruled, seed)
+  var sections = List<Text>(), is_refused = ruled != without_stray_rulings(club, ruled)
+  for class in club.classes() {
+    boats = club.boats_in(class)
+    if ruled.any(days => has_raced(days, boats)) {
+      alone = run_alone(club, class, ruled)
+      if alone.exit_code != 0 { is_refused = true }
+      sections.push(club.label(class) + alone.stdout)
+    } else {
+      sections.push("{club.label(class)}{boats.size} boat{plural(boats.size)}, no races yet\n")
     }
+  }
 
-    expect together.exit_code == if is_refused { 1 } else { 0 }
-    expect together.stdout == if is_refused { "" } else { sections.join("\n") }
-  })
+  expect together.exit_code == if is_refused { 1 } else { 0 }
+  expect together.stdout == if is_refused { "" } else { sections.join("\n") }
 }
 
 // Mistakes
 
 // A line that's wrong wherever it stands. Race 99 has no other line, and race 5 is the first.
-table Mistake         | file: Str | text: Str {
-  unknown_sailor      | "times"   | "5,E,0:50:00"
-  unreadable_time     | "times"   | "99,A,50:00"
-  missing_time        | "times"   | "99,A,"
-  missing_cell        | "times"   | "99,A"
-  ruling_in_times     | "times"   | "99,A,DSQ"
-  unknown_boat        | "rulings" | "5,E,DSQ,"
-  unknown_race        | "rulings" | "99,A,DSQ,"
-  missing_race        | "rulings" | ",A,DSQ,"
-  unreadable_handicap | "entries" | "E,fast"
+table Mistake         | file: File | text: Str {
+  unknown_sailor      | :times     | "5,E,0:50:00"
+  unreadable_time     | :times     | "99,A,50:00"
+  missing_time        | :times     | "99,A,"
+  missing_cell        | :times     | "99,A"
+  ruling_in_times     | :times     | "99,A,DSQ"
+  unknown_boat        | :rulings   | "5,E,DSQ,"
+  unknown_race        | :rulings   | "99,A,DSQ,"
+  missing_race        | :rulings   | ",A,DSQ,"
+  unreadable_handicap | :entries   | "E,fast"
 }
 
 // Adds a line to a file, somewhere below its heading, and returns the number that it gets.
-fn insert_line(file: Str, text: Str, position: Int) -> Int {
-  var lines = file_lines(file)
+fn insert_line(edit files: Files, file: File, text: Str, position: Int) -> Int {
+  var lines = files.lines(file)
   at = 1 + position % lines.size
   lines.insert(at, text)
-  write_file(file, lines.join("\n"))
+  files.set(file, lines.join("\n"))
   at + 1
 }
 
-fn file_lines(file: Str) -> List<Text> {
-  text = read_file(file) else panic("the series was written")
-  text.lines().map(line => copy line)
-}
-
-fn expect_refusal(file: Str, line: Int) {
-  result = run_command("entries times rulings")
+fn expect_refusal(files: Files, file: File, line: Int) {
+  result = files.score()
   expect result.exit_code == 1 and result.stdout == ""
-  expect result.stderr.starts_with("regatta: {file}: line {line}: ")
+  expect result.stderr.starts_with("regatta: {file.name}: line {line}: ")
 }
 
 type SomeRaces = List<Days> where 1 <= it.size <= 5
@@ -668,10 +657,9 @@ test "one wrong line stops any series, and is named" (
   position: u8,
   seed: u64,
 ) with scenarios {
-  scenarios.run(command.main, autostart: false, () => {
-    write_series(races, [:scratch; 4], seed)
-    expect_refusal(mistake.file, insert_line(mistake.file, mistake.text, position))
-  })
+  var files = series_files(races, [:scratch; 4], seed)
+  line = insert_line(edit files, mistake.file, mistake.text, position)
+  expect_refusal(files, mistake.file, line)
 }
 
 // A handicap has up to 24 digits before its point, which is more than an Int holds.
@@ -687,25 +675,23 @@ test "a handicap is accepted below 10, and stops any series from 10 up" (
   position: u8,
   seed: u64,
 ) with scenarios {
-  scenarios.run(command.main, autostart: false, () => {
-    for size in 1..=digits.size {
-      whole = digits[..size].map(digit => "{digit}").join("")
-      write_series(races, [:scratch; 4], seed)
-      line = insert_line("entries", "E,{whole}.{millionths.zero_pad(6)}", position)
-      if has_raced {
-        _ = insert_line("times", "{race_number(0)},E,0:50:00", position)
-      }
-
-      if digits[..size - 1].any(digit => digit > 0) {
-        expect_refusal("entries", line)
-        expect run_command("entries times").stderr.contains("Portsmouth")
-      } else if digits[size - 1] == 0 and millionths == 0 {
-        expect_refusal("entries", line)
-      } else {
-        expect run_command("entries times").exit_code == 0
-      }
+  for size in 1..=digits.size {
+    whole = digits[..size].map(digit => "{digit}").join("")
+    var files = series_files(races, [:scratch; 4], seed)
+    line = insert_line(edit files, :entries, "E,{whole}.{millionths.zero_pad(6)}", position)
+    if has_raced {
+      _ = insert_line(edit files, :times, "{race_number(0)},E,0:50:00", position)
     }
-  })
+
+    if digits[..size - 1].any(digit => digit > 0) {
+      expect_refusal(files, :entries, line)
+      expect files.without_rulings().score().stderr.contains("Portsmouth")
+    } else if digits[size - 1] == 0 and millionths == 0 {
+      expect_refusal(files, :entries, line)
+    } else {
+      expect files.without_rulings().score().exit_code == 0
+    }
+  }
 }
 
 test "a line that's given twice stops any series, at the later one" (
@@ -714,21 +700,19 @@ test "a line that's given twice stops any series, at the later one" (
   position: u8,
   seed: u64,
 ) with scenarios {
-  file = each("entries", "times", "rulings")
-  scenarios.run(command.main, autostart: false, () => {
-    write_series(races, [:scratch; 4], seed)
-    lines = file_lines(file)[1..]
-    if lines.is_empty() { return }
-    at = Int(repeated) % lines.size
-    added = insert_line(file, lines[at].lower_ascii(), position)
-    expect_refusal(file, max(added, at + 3))
-  })
+  file = each(File.all)
+  var files = series_files(races, [:scratch; 4], seed)
+  lines = files.lines(file)[1..]
+  if lines.is_empty() { return }
+  at = Int(repeated) % lines.size
+  added = insert_line(edit files, file, lines[at].lower_ascii(), position)
+  expect_refusal(files, file, max(added, at + 3))
 }
 
 // Adds a column of notes to a file, and opens a quote there on one line. A later line closes it,
 // after its first few cells. Lines count from 1, as in the messages.
-fn add_runaway_quote(file: Str, opens: Int, closes: Int, kept_cells: Int) {
-  var lines = file_lines(file)
+fn add_runaway_quote(edit files: Files, file: File, opens: Int, closes: Int, kept_cells: Int) {
+  var lines = files.lines(file)
   for i, edit line in lines {
     if i + 1 == closes {
       line = "{line.split(',').list().first_items(kept_cells).join(",")},\""
@@ -740,7 +724,7 @@ fn add_runaway_quote(file: Str, opens: Int, closes: Int, kept_cells: Int) {
     }
   }
 
-  write_file(file, lines.join("\n"))
+  files.set(file, lines.join("\n"))
 }
 
 type KeptCells = Int where 1 <= it <= 4
@@ -752,17 +736,14 @@ test "lines that a quote swallows are always named, however few cells they have"
   kept_cells: KeptCells,
   seed: u64,
 ) with scenarios {
-  file = each("entries", "times", "rulings")
-  scenarios.run(command.main, autostart: false, () => {
-    write_series(races, [:scratch; 4], seed)
-    size = file_lines(file).size
-    if size < 2 { return }
-    opens = 1 + Int(first) % (size - 1)
-    closes = opens + 1 + Int(length) % min(size - opens, 2)
-    add_runaway_quote(file, opens, closes, kept_cells)
-    expect run_command("entries times rulings").stderr
-      .contains("{file}: line {opens}: a quote here")
-  })
+  file = each(File.all)
+  var files = series_files(races, [:scratch; 4], seed)
+  size = files.lines(file).size
+  if size < 2 { return }
+  opens = 1 + Int(first) % (size - 1)
+  closes = opens + 1 + Int(length) % min(size - opens, 2)
+  add_runaway_quote(edit files, file, opens, closes, kept_cells)
+  expect files.score().stderr.contains("{file.name}: line {opens}: a quote here")
 }
 
 // What's typed in a column that the command doesn't read, and the rulings that a person sees in it.
@@ -789,42 +770,36 @@ fn is_accounted_for(ruling: Str, line: Str, races: [Days]) -> Bool {
     or race_cell(races[race], everyone, [:scratch; 4], Values {}, boat).code.trim() == ruling
 }
 
-fn ignored_warning(file: Str, line: Int, text: Str) -> Text {
-  "regatta: warning: {file}: line {line}: {text} is in a column that's ignored, and isn't applied\n"
-}
-
 test "a ruling in an ignored column is either in the boat's score, or named in a warning" (
   races: SomeRaces,
   remarks: List<[Remark; 2]>,
   has_headings: Bool,
   seed: u64,
 ) with scenarios {
-  file = each("times", "rulings")
-  scenarios.run(command.main, autostart: false, () => {
-    write_series(races, [:scratch; 4], seed)
-    plain = run_command("entries times rulings")
+  file = each(File.times, File.rulings)
+  var files = series_files(races, [:scratch; 4], seed)
+  plain = files.score()
 
-    var lines = file_lines(file), warnings = ""
-    lines[0].add(if has_headings { ",status,note" } else { ",," })
-    for i in 1..lines.size {
-      for remark in remarks.get(i - 1) else [Remark.nothing; 2] {
-        for ruling in remark.rulings.words() {
-          if is_accounted_for(ruling, lines[i], races) { continue }
-          warnings.add(ignored_warning(file, i + 1, ruling))
-        }
-
-        // The line's own SCP is always for 1.5.
-        if remark is :scp and lines[i].split(',').get(2) == "SCP" {
-          warnings.add(ignored_warning(file, i + 1, remark.text))
-        }
-
-        lines[i].add(",{remark.text}")
+  var lines = files.lines(file), warnings = ""
+  lines[0].add(if has_headings { ",status,note" } else { ",," })
+  for i in 1..lines.size {
+    for remark in remarks.get(i - 1) else [Remark.nothing; 2] {
+      for ruling in remark.rulings.words() {
+        if is_accounted_for(ruling, lines[i], races) { continue }
+        warnings.add(ignored_warning(file, i + 1, ruling))
       }
-    }
 
-    write_file(file, lines.join("\n"))
-    marked = run_command("entries times rulings")
-    expect marked.stderr == warnings + plain.stderr
-    expect marked.stdout == plain.stdout and marked.exit_code == plain.exit_code
-  })
+      // The line's own SCP is always for 1.5.
+      if remark is :scp and lines[i].split(',').get(2) == "SCP" {
+        warnings.add(ignored_warning(file, i + 1, remark.text))
+      }
+
+      lines[i].add(",{remark.text}")
+    }
+  }
+
+  files.set(file, lines.join("\n"))
+  marked = files.score()
+  expect marked.stderr == warnings + plain.stderr
+  expect marked.stdout == plain.stdout and marked.exit_code == plain.exit_code
 }

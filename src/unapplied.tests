@@ -1,7 +1,7 @@
 import random
 import server/scenarios { CommandResult }
 import ./support/readers { read_entries, read_rows, read_times }
-import ./support/command { Files, entries_file, rulings_file, times_file }
+import ./support/command { Files, entries_file, ignored_warning, rulings_file, times_file }
 
 test "a sail number or a longer word that starts like a code gets no warning" {
   fleet = read_entries("sail,handicap\nNSC 7,1\n")
@@ -9,10 +9,6 @@ test "a sail number or a longer word that starts like a code gets no warning" {
   division = Division { name: none, fleet, races: read_times(times, fleet) }
   expect unapplied_rulings([read_rows(times, [])], ["race", "sail", "elapsed"], [division])
     .is_empty()
-}
-
-fn warning(file: Str, text: Str) -> Text {
-  "regatta: warning: {file}: line 2: {text} is in a column that's ignored, and isn't applied\n"
 }
 
 const two_boats = entries_file("A,1\nB,1\n")
@@ -30,7 +26,7 @@ test "a code that's further into a note gets a warning, and changes no score" wi
     """
   times = "race,sail,elapsed,note\n1,A,1:00:00,{note}\n1,B,1:01:00,helmed by Margaret\n"
   expect Files(two_boats, times).score()
-    == CommandResult { stdout, stderr: warning("times", "DSQ") }
+    == CommandResult { stdout, stderr: ignored_warning(:times, 2, "DSQ") }
 }
 
 test "a code that the line has doesn't hide another in the same note" with scenarios {
@@ -44,7 +40,7 @@ test "a code that the line has doesn't hide another in the same note" with scena
     """
   rulings = "race,sail,ruling,points,note\n1,A,DSQ,,DSQ at first (dne on appeal)\n"
   expect Files(two_boats, one_race, rulings).score()
-    == CommandResult { stdout, stderr: warning("rulings", "DNE") }
+    == CommandResult { stdout, stderr: ignored_warning(:rulings, 2, "DNE") }
 }
 
 type Word = dnc | dns | ocs | ufd | bfd | nsc | dnf | ret | dsq | dne | scp | rdg
@@ -102,7 +98,7 @@ test "each code in a note gets one warning if no letter touches it, and nothing 
   }
 
   cell = note.map(piece => piece.text()).join("")
-  stderr = seen.map(word => warning("times", word.name.upper_ascii())).join("")
+  stderr = seen.map(word => ignored_warning(:times, 2, word.name.upper_ascii())).join("")
   expect Files(two_boats, "race,note,sail,elapsed\n1,{cell},A,1:00:00\n1,,B,1:01:00\n").score()
     == CommandResult { stdout: Files(two_boats, one_race).score().stdout, stderr }
 }
@@ -114,7 +110,7 @@ test "points that slip into the note get a warning, and aren't guessed at" with 
     each(("1,A,RDG,", "2"), ("1,A,RDG,", "RDG 2"), ("1,A,SCP,1", "SCP 2"), ("1,A,RDG,2", "5"))
   stdout = Files(two_boats, two_races, rulings_file("{line}\n")).score().stdout
   expect Files(two_boats, two_races, "race,sail,ruling,points,note\n{line},{note}\n").score()
-    == CommandResult { stdout, stderr: warning("rulings", note) }
+    == CommandResult { stdout, stderr: ignored_warning(:rulings, 2, note) }
 }
 
 test "a ruling with points gets a warning in a column that's far from the points" with scenarios {
@@ -129,7 +125,7 @@ test "a ruling with points gets a warning in a column that's far from the points
 
     """
   expect Files(two_boats, two_races, "note,race,sail,ruling,points\nRDG 2,1,A,RDG,\n").score()
-    == CommandResult { stdout, stderr: warning("rulings", "RDG 2") }
+    == CommandResult { stdout, stderr: ignored_warning(:rulings, 2, "RDG 2") }
 }
 
 table Amount  | text: Str              | value: F64? {
@@ -190,11 +186,11 @@ test "a number in the rulings gets a warning just if it may be the points, in an
   var stderr = ""
   for i, (_, cell, drawn) in columns {
     note = drawn else continue
-    if note.lead is :other_code { stderr.add(warning("rulings", "OCS")) }
+    if note.lead is :other_code { stderr.add(ignored_warning(:rulings, 2, "OCS")) }
     value = note.amount.value else continue
     if (note.lead is :nothing and i > 0 and columns[i - 1].0 == "points")
         or (note.lead is :own_ruling and points.value != value) {
-      stderr.add(warning("rulings", cell.trim()))
+      stderr.add(ignored_warning(:rulings, 2, cell.trim()))
     }
   }
 

@@ -18,6 +18,12 @@ pub fn Files.new(entries: [u8], times: [u8], rulings: [u8]? = none) -> Files {
 pub fn Files.get(self, file: File) -> [u8] { @contents[file] }
 pub fn Files.set(edit self, file: File, contents: [u8]) { @contents[file] = copy contents }
 
+pub fn Files.lines(self, file: File) -> List<Text> {
+  @get(file).utf8_lossy().lines().map(line => copy line)
+}
+
+pub fn Files.without_rulings(self) -> Files { Files(@get(:entries), @get(:times)) }
+
 // Runs the command on the files, with these options.
 pub fn Files.score(self, options: Str = "") -> CommandResult {
   names = @contents.map((file, _) => file.name).join(" ")
@@ -42,4 +48,9 @@ pub fn rulings_file(lines: Str) -> Text { "race,sail,ruling,points\n{lines}" }
 
 pub fn refusal(exit_code: u8, message: Str) -> CommandResult {
   CommandResult { exit_code, stderr: "regatta: {message}\n" }
+}
+
+pub fn ignored_warning(file: File, line: Int, text: Str) -> Text {
+  "regatta: warning: {file.name}: line {line}: "
+    + "{text} is in a column that's ignored, and isn't applied\n"
 }
