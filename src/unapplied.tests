@@ -1,7 +1,9 @@
 import random
 import server/scenarios { CommandResult }
+import ./support/drawn { Days, SomeRaces, everyone, number_of_race, sails, series_files }
+import ./support/model { Values, race_cell }
 import ./support/readers { read_entries, read_rows, read_times }
-import ./support/command { Files, entries_file, ignored_warning, rulings_file, times_file }
+import ./support/command { File, Files, entries_file, ignored_warning, rulings_file, times_file }
 
 test "a sail number or a longer word that starts like a code gets no warning" {
   fleet = read_entries("sail,handicap\nNSC 7,1\n")
@@ -204,4 +206,62 @@ test "a number in the rulings gets a warning just if it may be the points, in an
 test "a number in the times gets no warning, even under headings like the rulings'" with scenarios {
   times = "race,sail,elapsed,ruling,points,note\n1,A,1:00:00,,2,5\n1,B,1:01:00,,,\n"
   expect Files(two_boats, times).score() == Files(two_boats, one_race).score()
+}
+
+// What's typed in a column that the command doesn't read, and the rulings that a person sees in it.
+table Remark  | text: Str               | rulings: Str {
+  nothing     | ""                      | ""
+  weather     | "returning wind"        | ""
+  about_other | "hit by a DSQ"          | "DSQ"
+  appeal      | "DSQ (dne) or else DSQ" | "DSQ DNE"
+  dsq         | "DSQ"                   | "DSQ"
+  dne         | " dne "                 | "DNE"
+  dnf         | "DNF: no mast"          | "DNF"
+  ocs         | "OCS"                   | "OCS"
+  scp         | "SCP 2"                 | "SCP"
+  rdg         | "Rdg"                   | "RDG"
+}
+
+// The boat's score in the race that a line is about has that code, or else the line itself has.
+fn is_accounted_for(ruling: Str, line: Str, races: [Days]) -> Bool {
+  cells = line.split(',').list()
+  race = List.filled_by(races.size, i => "{number_of_race(i)}").find(cells[0])
+    else panic("the line's race was drawn")
+  boat = sails.find(cells[1]) else panic("the line's boat was entered")
+  cells[2] == ruling
+    or race_cell(races[race], everyone, [:scratch; 4], Values {}, boat).code.trim() == ruling
+}
+
+test "a ruling in an ignored column is either in the boat's score, or named in a warning" (
+  races: SomeRaces,
+  remarks: List<[Remark; 2]>,
+  has_headings: Bool,
+  seed: u64,
+) with scenarios {
+  file = each(File.times, File.rulings)
+  var files = series_files(races, [:scratch; 4], seed)
+  plain = files.score()
+
+  var lines = files.lines(file), warnings = ""
+  lines[0].add(if has_headings { ",status,note" } else { ",," })
+  for i in 1..lines.size {
+    for remark in remarks.get(i - 1) else [Remark.nothing; 2] {
+      for ruling in remark.rulings.words() {
+        if is_accounted_for(ruling, lines[i], races) { continue }
+        warnings.add(ignored_warning(file, i + 1, ruling))
+      }
+
+      // The line's own SCP is always for 1.5.
+      if remark is :scp and lines[i].split(',').get(2) == "SCP" {
+        warnings.add(ignored_warning(file, i + 1, remark.text))
+      }
+
+      lines[i].add(",{remark.text}")
+    }
+  }
+
+  files.set(file, lines.join("\n"))
+  marked = files.score()
+  expect marked.stderr == warnings + plain.stderr
+  expect marked.stdout == plain.stdout and marked.exit_code == plain.exit_code
 }
