@@ -1,7 +1,10 @@
 // Runs the command on files that have a mistake in them.
-import server/scenarios
-import ./support/command { File, Files }
+import server/scenarios { CommandResult }
+import ./support/command { File, Files, entries_file, example, refusal, times_file }
 import ./support/drawn { SomeRaces, number_of_race, series_files }
+import ./support/plain_reader { results_in_files, results_in_working }
+
+// Wrong lines
 
 // A line that's wrong wherever it stands. Race 99 has no other line, and race 5 is the first.
 table Mistake         | file: File | text: Str {
@@ -42,6 +45,62 @@ test "one wrong line stops any series, and is named" (
   expect_refusal(files, mistake.file, line)
 }
 
+test "a line that's given twice stops any series, at the later one" (
+  races: SomeRaces,
+  repeated: u8,
+  position: u8,
+  seed: u64,
+) with scenarios {
+  file = each(File.all)
+  var files = series_files(races, [:scratch; 4], seed)
+  lines = files.lines(file)[1..]
+  if lines.is_empty() { return }
+  at = Int(repeated) % lines.size
+  added = insert_line(edit files, file, lines[at].lower_ascii(), position)
+  expect_refusal(files, file, max(added, at + 3))
+}
+
+test "an unlikely race number is a column of its own, with no warning" with scenarios {
+  result = Files(entries_file("A,1\nB,1\n"), times_file("1,A,1:00:00\n11,B,1:01:00\n")).score()
+  expect result.exit_code == 0 and result.stderr == ""
+  expect result.stdout.contains("Name  R1     R11    Gross")
+}
+
+// Handicaps
+
+test "Portsmouth numbers are refused, with what to enter instead" with scenarios {
+  times = times_file("1,Laser,0:55:00\n1,RS400,0:50:00\n1,Topper,1:02:00\n")
+  expect Files(entries_file("Laser,1100\nRS400,940\nTopper,1365\n"), times).score() == refusal(
+    1,
+    "entries: line 2: the handicap \"1100\" isn't a factor below 10 that multiplies the elapsed "
+      + "time (above 0, with up to 6 decimals). For a Portsmouth number, enter 1000 divided by it"
+      + ". For a US Portsmouth number, enter 100 divided by it",
+  )
+
+  converted = Files(entries_file("Laser,0.909091\nRS400,1.06383\nTopper,0.732601\n"), times).score()
+  expect converted.stdout.lines()[3..].map(line => copy line.words().list()[1])
+    == ["Topper", "Laser", "RS400"]
+}
+
+test "a handicap of 10 is refused, even if the boat never raced" with scenarios {
+  result = Files(entries_file("A,1\nB,10\n"), times_file("1,A,1:00:00\n")).score()
+  expect result.exit_code == 1 and result.stdout == ""
+  expect result.stderr.starts_with("regatta: entries: line 3: the handicap \"10\" isn't ")
+}
+
+test "a handicap just below 10 is accepted" with scenarios {
+  stdout = """
+    2 boats, 1 race, 0 discards
+
+    Rank  Sail  Name  R1  Gross  Total
+    1     B           1       1      1
+    2     A           2       2      2
+
+    """
+  expect Files(entries_file("A,1\nB,9.999999\n"), times_file("1,A,1:00:00\n1,B,0:05:59\n")).score()
+    == CommandResult { stdout }
+}
+
 // A handicap has up to 24 digits before its point, which is more than an Int holds.
 type Digit = Int where 0 <= it <= 9
 type Digits = List<Digit> where 1 <= it.size <= 24
@@ -74,20 +133,7 @@ test "a handicap is accepted below 10, and stops any series from 10 up" (
   }
 }
 
-test "a line that's given twice stops any series, at the later one" (
-  races: SomeRaces,
-  repeated: u8,
-  position: u8,
-  seed: u64,
-) with scenarios {
-  file = each(File.all)
-  var files = series_files(races, [:scratch; 4], seed)
-  lines = files.lines(file)[1..]
-  if lines.is_empty() { return }
-  at = Int(repeated) % lines.size
-  added = insert_line(edit files, file, lines[at].lower_ascii(), position)
-  expect_refusal(files, file, max(added, at + 3))
-}
+// Stray quotes
 
 // Adds a column of notes to a file, and opens a quote there on one line. A later line closes it,
 // after its first few cells. Lines count from 1, as in the messages.
@@ -124,4 +170,44 @@ test "lines that a quote swallows are always named, however few cells they have"
   closes = opens + 1 + Int(length) % min(size - opens, 2)
   add_runaway_quote(edit files, file, opens, closes, kept_cells)
   expect files.score().stderr.contains("{file.name}: line {opens}: a quote here")
+}
+
+// Damaged bytes
+
+// Runs the example with one of its files replaced. It's either refused, or else every
+// line of the files is in the working, and nothing else is.
+fn check_damage(file: File, damaged: [u8]) {
+  var files = example()
+  files.set(file, damaged)
+  result = files.score("-d 1 --explain")
+  if result.exit_code == 0 {
+    expect result.stdout.contains("Total")
+    expect results_in_working(result.stdout) == results_in_files(files)
+  } else {
+    expect damaged != example().get(file)
+    expect result.exit_code == if damaged.utf8() is none { 2 } else { 1 }
+    expect result.stdout == "" and result.stderr.starts_with("regatta: ")
+  }
+}
+
+// Changes one byte of one file, or truncates the file there.
+test "damaged input is scored as it reads, or refused" (file: File, position: u16, new_byte: u8?)
+    with scenarios {
+  var damaged = copy example().get(file)
+  index = Int(position) % damaged.size
+  if new_byte is some(byte) { damaged[index] = byte } else { damaged.truncate(index) }
+  check_damage(file, damaged)
+}
+
+// A drawn byte seldom leaves a file readable, but these often do.
+test "a wrong digit or a short file is scored as it reads, or refused" with scenarios {
+  file = each(File.all)
+  intact = copy example().get(file)
+  for index, byte in intact {
+    check_damage(file, intact[..index])
+    if not byte.is_digit() { continue }
+    var damaged = copy intact
+    damaged[index] = if byte == '9' { '0' } else { byte + 1 }
+    check_damage(file, damaged)
+  }
 }

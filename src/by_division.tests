@@ -293,27 +293,3 @@ test "Turkish capitals match in sail numbers and headings" with scenarios {
     """
   expect Files(entries, times).score() == CommandResult { stdout }
 }
-
-const example_entries: [u8] = embed "../example/divisions/entries.csv"
-const example_times: [u8] = embed "../example/divisions/times.csv"
-
-test "the example in README.md" with scenarios {
-  stdout = """
-    Cruisers: 2 boats, 2 races, 0 discards
-
-    Rank  Sail    Name        R1  R3     Gross  Total
-    1     GBR 12  Tern        1   1          2      2
-    2     IRL 8   Shearwater  2   3 DNC      5      5
-
-    Fast: 3 boats, 3 races, 1 discard (in parentheses)
-
-    Rank  Sail  Name   R1   R2       R3   Gross  Total
-    1     1402  Zip    (2)  1        1        4      2
-    2     977   Flash  1    2        (3)      6      3
-    3     215   Dart   3    (4 DNF)  2        9      5
-
-    Juniors: 1 boat, no races yet
-
-    """
-  expect Files(example_entries, example_times).score("-d Fast=1") == CommandResult { stdout }
-}

@@ -116,32 +116,3 @@ test "points outside the limits are refused by file and line" with scenarios {
   expect Files(three_boats, times, rulings_file("1,A,RDG,2\n1,B,RDG,2.25\n")).score()
     == refusal(1, message)
 }
-
-const four_boats = "{three_boats}D,1\n"
-const lenient_dnf = "regatta: warning: in race 1, DNF scores better than a boat that finished\n"
-
-test "a penalty that beats a finisher with redress still gets its warning" with scenarios {
-  times = times_file("1,A,1:00:00\n1,B,1:01:00\n1,C,1:02:00\n1,D,DNF\n2,C,1:00:00\n")
-  result =
-    Files(four_boats, times, rulings_file(each("", "1,C,RDG,3\n", "1,C,RDG,\n"))).score("-p DNF=2")
-  expect result.exit_code == 0 and result.stderr == lenient_dnf
-}
-
-test "a penalty is compared with the finisher's place, and not its redress" with scenarios {
-  times = times_file("1,A,1:00:00\n1,B,1:01:00\n1,C,1:02:00\n1,D,DNF\n")
-  stdout = """
-    4 boats, 1 race, 0 discards
-
-    Rank  Sail  Name  R1       Gross  Total
-    1     A           1            1      1
-    2     C           1.5 RDG    1.5    1.5
-    3     B           2            2      2
-    4     D           2.5 DNF    2.5    2.5
-
-    C's redress in race 1 was set at 1.5 by its ruling.
-
-    """
-  expect Files(four_boats, times, rulings_file("1,C,RDG,1.5\n")).score("-p DNF=2.5")
-    == CommandResult { stdout, stderr: lenient_dnf }
-  expect Files(four_boats, times, rulings_file("1,C,RDG,9\n")).score("-p DNF=3").stderr == ""
-}

@@ -265,3 +265,20 @@ test "a ruling in an ignored column is either in the boat's score, or named in a
   expect marked.stderr == warnings + plain.stderr
   expect marked.stdout == plain.stdout and marked.exit_code == plain.exit_code
 }
+
+test "headings of only spaces are blank, and the cells under them are ignored" with scenarios {
+  entries = "sail, handicap, , , name\nA, 1, , , Tern\nB, 1, , , Gull\n"
+  times = "race, sail, , , elapsed\n1, A, OCS, , 1:01:00\n1, B, , , 1:00:00\n"
+  rulings = "race, sail, ruling, points, , \n"
+  stdout = """
+    2 boats, 1 race, 0 discards
+
+    Rank  Sail  Name  R1  Gross  Total
+    1     B     Gull  1       1      1
+    2     A     Tern  2       2      2
+
+    """
+  stderr = ignored_warning(:times, 2, "OCS")
+  expect each(Files(entries, times), Files(entries, times, rulings)).score()
+    == CommandResult { stdout, stderr }
+}

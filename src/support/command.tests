@@ -40,6 +40,13 @@ pub fn Files.on_machine(self, scene: fn()) {
   })
 }
 
+const example_entries: [u8] = embed "../../example/entries.csv"
+const example_times: [u8] = embed "../../example/times.csv"
+const example_rulings: [u8] = embed "../../example/rulings.csv"
+
+// The series in example/, which README.md shows.
+pub fn example() -> Files { Files(example_entries, example_times, example_rulings) }
+
 // These put the usual heading above a file's lines.
 pub fn entries_file(lines: Str) -> Text { "sail,handicap\n{lines}" }
 pub fn divided_entries_file(lines: Str) -> Text { "sail,handicap,division\n{lines}" }
