@@ -139,7 +139,7 @@ fn has_raced(days: Days, boats: [Int]) -> Bool {
   boats.any(boat => boat == 0 or days[boat].sailed is not :absent)
 }
 
-// The command refuses these, which by_division.tests checks.
+// The command refuses these, which divisions.tests checks.
 fn without_stray_rulings(club: Club, take races: List<Days>) -> List<Days> {
   for edit days in races {
     for boat, member in club.members {

@@ -1,4 +1,4 @@
-// Runs the real main on rulings of redress that give their own points.
+// Runs the command on rulings of redress that give their own points.
 import server/scenarios { CommandResult }
 import ./support/command { Files, entries_file, refusal, rulings_file, times_file }
 

@@ -1,7 +1,42 @@
-// Runs the real main on names that are typed in a different way each time they're used.
+// Runs the command on names that are typed in a different way each time they're used.
 import random
 import server/scenarios { CommandResult }
-import ./support/command { Files, refusal }
+import ./support/command { Files, divided_entries_file, refusal, times_file }
+
+test "a Turkish division has one table, and an option can name it in any case" with scenarios {
+  entries = divided_entries_file("A,1,Yarış\nB,1,YARIŞ\nC,1,Gezgin\nD,1,GEZGİN\n")
+  times =
+    times_file("1,A,1:01:00\n1,B,1:00:00\n1,C,1:00:00\n1,D,1:01:00\n2,A,1:01:00\n2,B,1:00:00\n")
+  stdout = """
+    GEZGİN: 2 boats, 1 race, 0 discards
+
+    Rank  Sail  Name  R1  Gross  Total
+    1     C           1       1      1
+    2     D           2       2      2
+
+    YARIŞ: 2 boats, 2 races, 1 discard (in parentheses)
+
+    Rank  Sail  Name  R1   R2  Gross  Total
+    1     B           (1)  1       2      1
+    2     A           (2)  2       4      2
+
+    """
+  expect Files(entries, times).score("-d yarış=1") == CommandResult { stdout }
+}
+
+test "Turkish capitals match in sail numbers and headings" with scenarios {
+  entries = "SAİL,HANDİCAP,DİVİSİON\nKIŞ 1,1,Fast\nB,1,Fast\n"
+  times = "race,sail,elapsed\n1,Kış 1,1:00:00\n1,B,1:01:00\n"
+  stdout = """
+    Fast: 2 boats, 1 race, 0 discards
+
+    Rank  Sail   Name  R1  Gross  Total
+    1     KIŞ 1        1       1      1
+    2     B            2       2      2
+
+    """
+  expect Files(entries, times).score() == CommandResult { stdout }
+}
 
 // Each letter has all the ways to type it. They're in the order in which divisions are listed.
 table Letter | spellings: Str {
