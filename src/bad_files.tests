@@ -1,8 +1,13 @@
 // Runs the command on files that have a mistake in them.
 import server/scenarios { CommandResult }
-import ./support/command { File, Files, entries_file, example, refusal, times_file }
+import ./support/command {
+  File, Files, divided_entries_file, entries_file, example, refusal, rulings_file, times_file,
+}
 import ./support/drawn { SomeRaces, number_of_race, series_files }
 import ./support/plain_reader { results_in_files, results_in_working }
+
+const two_boats = entries_file("A,1\nB,1\n")
+const one_race = times_file("1,A,1:00:00\n1,B,1:01:00\n")
 
 // Wrong lines
 
@@ -58,6 +63,21 @@ test "a line that's given twice stops any series, at the later one" (
   at = Int(repeated) % lines.size
   added = insert_line(edit files, file, lines[at].lower_ascii(), position)
   expect_refusal(files, file, max(added, at + 3))
+}
+
+test "the first wrong line is named, but with divisions an unknown boat comes before it"
+    with scenarios {
+  times = times_file("1,A,45:10\n1,X,1:00:00\n")
+  problem = "the elapsed \"45:10\" isn't a time as H:MM:SS, or a code such as DNF"
+  expect Files(two_boats, times).score() == refusal(1, "times: line 2: {problem}")
+  expect Files(divided_entries_file("A,1,Fast\nB,1,Fast\n"), times).score()
+    == refusal(1, "times: line 3: X isn't in the entries")
+}
+
+test "a ruling that isn't scored is refused, with a list of those that are" with scenarios {
+  known = "DNC, DNS, OCS, UFD, BFD, NSC, DNF, RET, DSQ, DNE, SCP or RDG"
+  expect Files(two_boats, one_race, rulings_file("1,A,DGM,\n")).score()
+    == refusal(1, "rulings: line 2: the ruling \"DGM\" isn't one of {known}")
 }
 
 test "an unlikely race number is a column of its own, with no warning" with scenarios {
@@ -134,6 +154,12 @@ test "a handicap is accepted below 10, and stops any series from 10 up" (
 }
 
 // Stray quotes
+
+test "dittos that would hide a ruling are refused" with scenarios {
+  rulings = "race,sail,ruling,points,note\n1,A,DSQ,,\"\n1,B,DNE,,\"\n"
+  expect Files(two_boats, one_race, rulings).score()
+    == refusal(1, "rulings: line 2: a quote here runs on into the next line, and would hide it")
+}
 
 // Adds a column of notes to a file, and opens a quote there on one line. A later line closes it,
 // after its first few cells. Lines count from 1, as in the messages.

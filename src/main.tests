@@ -1,6 +1,6 @@
 // Tests the command line, the exit codes, and how a message names its file.
 import server/scenarios { CommandResult, run_command, start_command, write_file }
-import ./support/command { example, refusal, rulings_file, times_file }
+import ./support/command { Files, entries_file, example, refusal, rulings_file, times_file }
 
 test "a mistake in a file is named, and no standings are printed" with scenarios {
   example().on_machine(() => {
@@ -56,6 +56,12 @@ test "a wrong command line exits with 2" with scenarios {
         is CommandResult { exit_code: 2, stdout: "", .. }
     }
   })
+}
+
+test "SCP can't be given a value, and the message lists the codes that can" with scenarios {
+  known = "DNC, DNS, OCS, UFD, BFD, NSC, DNF, RET, DSQ, DNE"
+  files = Files(entries_file("A,1\nB,1\n"), times_file("1,A,1:00:00\n1,B,1:01:00\n"))
+  expect files.score("-p SCP=2") == refusal(2, "--penalty: \"SCP\" isn't one of {known}")
 }
 
 test "a reader that goes away ends the tool with 141" with scenarios {

@@ -107,3 +107,48 @@ test "a low value for DSQ is a DNE's too, with a warning" with scenarios {
   stderr = "regatta: warning: in race 1, DNE scores better than a boat that finished\n"
   expect five_boats(1, "1,A,DNE,\n").score("-p DSQ=2.5") == CommandResult { stdout, stderr }
 }
+
+test "a boat with more discards than eligible scores still counts each DNE" with scenarios {
+  times =
+    times_file("1,A,1:00:00\n1,B,1:01:00\n2,A,1:00:00\n2,B,1:01:00\n3,A,1:00:00\n3,B,1:01:00\n")
+  rulings = rulings_file("1,A,DNE,\n2,A,DNE,\n")
+  stdout = """
+    2 boats, 3 races, 2 discards (in parentheses)
+
+    Rank  Sail  Name  R1     R2     R3   Gross  Total
+    1     B           (1)    1      (2)      4      1
+    2     A           3 DNE  3 DNE  (1)      7      6
+
+    """
+  expect Files(entries_file("A,1\nB,1\n"), times, rulings).score("-d 2") == CommandResult { stdout }
+}
+
+test "an SCP moves neither of two boats that are level overnight" with scenarios {
+  entries = "sail,name,handicap\nA,Tern,0.5\nB,Gull,1\nC,Skua,1\n"
+  times =
+    "race,sail,start,finish\n1,A,23:00:00,25:00:01\n1,B,23:00:00,24:00:01\n1,C,23:00:00,23:59:00\n"
+  stdout = """
+    3 boats, 1 race, 0 discards
+
+    Rank  Sail  Name  R1     Gross  Total
+    1=    A     Tern  2.5      2.5    2.5
+    1=    B     Gull  2.5      2.5    2.5
+    3     C     Skua  3 SCP      3      3
+
+    A and B share rank 1, since neither tie break separates them.
+
+    A Tern, rank 1=
+      R1  2.5  counts  2:00:01 x 0.5 = 1:00:01, shares places 2 to 3
+      Total: 2.5 = 2.5
+
+    B Gull, rank 1=
+      R1  2.5  counts  1:00:01 x 1 = 1:00:01, shares places 2 to 3
+      Total: 2.5 = 2.5
+
+    C Skua, rank 3
+      R1  3  counts  0:59:00 x 1 = 0:59:00, place 1, plus 2 for SCP
+      Total: 3 = 3
+
+    """
+  expect Files(entries, times, rulings_file("1,C,SCP,2\n")).score("-e") == CommandResult { stdout }
+}

@@ -103,6 +103,23 @@ test "a boat's footnotes go by race, and its average leaves out redress with poi
     """)
 }
 
+test "an average's footnote is at its first race, even if that's ruled last" with scenarios {
+  times = times_file([1, 2, 3, 4].map(race => "{race},A,1:00:00\n{race},B,1:01:00\n").join(""))
+  rulings = rulings_file("4,B,RDG,\n2,B,RDG,7\n1,B,RDG,\n")
+  stdout = """
+    2 boats, 4 races, 0 discards
+
+    Rank  Sail  Name  R1     R2     R3  R4     Gross  Total
+    1     A           1      1      1   1          4      4
+    2     B           2 RDG  7 RDG  2   2 RDG     13     13
+
+    B's redress is the average of 1 other race, before discards: 2 / 1 gives 2.
+    B's redress in race 2 was set at 7 by its ruling.
+
+    """
+  expect Files(two_boats, times, rulings).score() == CommandResult { stdout }
+}
+
 test "an average is refused if the only other race has redress with points" with scenarios {
   times = times_file("1,A,DNF\n2,A,DNF\n")
   expect Files(two_boats, times, rulings_file("1,A,RDG,2\n2,A,RDG,\n")).score()

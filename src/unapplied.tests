@@ -282,3 +282,17 @@ test "headings of only spaces are blank, and the cells under them are ignored" w
   expect each(Files(entries, times), Files(entries, times, rulings)).score()
     == CommandResult { stdout, stderr }
 }
+
+test "with no divisions, a ruling in the division column gets a warning" with scenarios {
+  times = "race,sail,elapsed,division\n1,A,1:00:00,Fast\n1,B,1:01:00,scp\n"
+  stdout = """
+    2 boats, 1 race, 0 discards
+
+    Rank  Sail  Name  R1  Gross  Total
+    1     A           1       1      1
+    2     B           2       2      2
+
+    """
+  expect Files(two_boats, times).score()
+    == CommandResult { stdout, stderr: ignored_warning(:times, 3, "SCP") }
+}
