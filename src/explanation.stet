@@ -4,11 +4,12 @@ part proofs/lenient
 import printf
 import unicode
 import ./clock { show_time }
+import ./codes { Code }
 import ./points { Points, show_points }
 import ./ranking { merit }
 import ./report { show_place }
 import ./scorecard { Score }
-import ./series { Boat, Code, Race, Scoring, Series }
+import ./series { Boat, Race, Scoring, Series }
 import ./standings { Outcome, Standing, is_redressed, is_row_of, racing_times }
 
 // Returns the lines about each boat's redress, and then one for each tie. They follow the table.

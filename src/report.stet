@@ -36,12 +36,7 @@ pub fn show_place(place: Place) -> Text {
 }
 
 fn show_score(score: Score, outcome: Outcome) -> Text {
-  points = show_points(score.points)
-  text = match outcome {
-    :placed(_, added) => if added > 0 { "{points} SCP" } else { points }
-    :penalized(code, _) => "{points} {code.label()}"
-    :redress(_, _) => "{points} RDG"
-  }
-
+  var text = show_points(score.points)
+  if outcome.ruling() is some(ruling) { text.add(" {ruling.label()}") }
   if score.is_discarded { "({text})" } else { text }
 }

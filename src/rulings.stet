@@ -1,7 +1,8 @@
 // Reads the rulings file, whose lines change what the times file says.
+import ./codes { parse_code, parse_ruling, ruling_list }
 import ./entries { Fleet }
 import ./points { Points, parse_penalty_points, penalty_format }
-import ./series { Code, Race, Result, parse_code }
+import ./series { Race, Result }
 import ./sheet { Row }
 import ./times { has_no_repeats, race_number, subject }
 
@@ -99,21 +100,17 @@ spec fn is_ruling(row: Row, sailed: Result, changed: Result) -> Bool {
 fn ruled_result(row: Row, sailed: Result) -> Result {
   claim if succeeds { is_ruling(row, sailed, result) }
 
-  ruling = row.required("ruling")
+  word = row.required("ruling")
   points = read_points(row)
-  if parse_code(ruling) is some(code) { return :penalized(code, points) }
-
-  match ruling.upper_ascii() {
-    "RDG" => :redress(sailed.elapsed(), points)
-    "SCP" => {
+  ruling = parse_ruling(word) else fail row.misfit("ruling", "one of {ruling_list}")
+  match ruling {
+    :penalty(code) => :penalized(code, points)
+    :rdg => :redress(sailed.elapsed(), points)
+    :scp => {
       added = points else fail row.problem("SCP needs the points to add")
       elapsed =
         sailed.elapsed() else fail row.problem("SCP adds to a place, but the boat has no time")
       :finished(elapsed, added)
-    }
-    else => {
-      codes = Code.all.map(code => code.label()).join(", ")
-      fail row.misfit("ruling", "one of {codes}, SCP or RDG")
     }
   }
 }

@@ -1,26 +1,9 @@
 // What the scorer supplies: the boats, what happened in each race, and how the series is scored.
+import ./codes { Code, Ruling }
 import ./points { Points }
 import ./race { Elapsed, Handicap }
 
 pub data Boat { sail: Text, name: Text, handicap: Handicap }
-
-// The penalties that replace a boat's place. The race officer's can stand in for a finish time.
-pub table Code | meaning: Str                        | is_from_race_officer: Bool {
-  dnc          | "did not come"                      | true
-  dns          | "did not start"                     | true
-  ocs          | "on the course side at the start"   | true
-  ufd          | "disqualified under the U flag"     | true
-  bfd          | "disqualified under the black flag" | true
-  nsc          | "did not sail the course"           | true
-  dnf          | "did not finish"                    | true
-  ret          | "retired"                           | true
-  dsq          | "disqualified"                      | false
-  dne          | "disqualified, and not excludable"  | false
-}
-
-pub fn Code.label(self) -> Text { @name.upper_ascii() }
-
-pub fn parse_code(text: Str) -> Code? { Code.from_name(text.lower_ascii()) }
 
 // What one boat did in one race, after any ruling. A penalty or redress has points if its ruling
 // gave some.
@@ -36,6 +19,15 @@ pub fn Result.elapsed(self) -> Elapsed? {
     :finished(elapsed, _) => elapsed
     :penalized(_, _) => none
     :redress(elapsed, _) => elapsed
+  }
+}
+
+// Returns none for a plain finish.
+pub fn Result.ruling(self) -> Ruling? {
+  match self {
+    :finished(_, added) => if added > 0 { :scp } else { none }
+    :penalized(code, _) => :penalty(code)
+    :redress(_, _) => :rdg
   }
 }
 

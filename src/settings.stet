@@ -1,7 +1,8 @@
 // Reads the scorer's discards and penalty values, which are for every division or for one.
+import ./codes { Code, code_list, parse_code }
 import ./names { name_key }
 import ./points { Points, parse_penalty_points, penalty_format }
-import ./series { Code, Scoring, parse_code }
+import ./series { Scoring }
 
 // A setting's scope is the key of a division's name, or none if it's for every division.
 type Scope = Text?
@@ -41,10 +42,8 @@ fn Settings.add_penalty(edit self, option: Str) {
   (subject, some(value)) = option.cut_last('=')
     else fail BadSetting { message: "--penalty takes CODE=POINTS or NAME:CODE=POINTS" }
   (name, word) = cut_name(subject, ':')
-  code = parse_code(word) else {
-    codes = Code.all.map(code => code.label()).join(", ")
-    fail BadSetting { message: "--penalty: \"{word}\" isn't one of {codes}" }
-  }
+  code = parse_code(word)
+    else fail BadSetting { message: "--penalty: \"{word}\" isn't one of {code_list}" }
 
   key = (scope_of(name), code)
   if @penalties.has(key) {

@@ -1,11 +1,12 @@
 // Scores a whole series, and keeps the working so that a report can explain each total.
 part proofs/entry_order, proofs/redress
 
+import ./codes { Code, Ruling }
 import ./points { Points }
 import ./race { Elapsed, Place, corrected_time, places }
 import ./ranking { Merit, merit }
 import ./scorecard { Award, Scorecard, is_card_of, only_one_card }
-import ./series { Boat, Code, Race, Result, Scoring, Series }
+import ./series { Boat, Race, Result, Scoring, Series }
 
 pub data Finish { elapsed: Elapsed, corrected: Int, place: Place }
 
@@ -22,6 +23,15 @@ pub fn Outcome.place(self) -> Place? {
     :placed(finish, _) => finish.place
     :penalized(_, _) => none
     :redress(finish, _) => finish?.place
+  }
+}
+
+// Returns none for a plain place.
+pub fn Outcome.ruling(self) -> Ruling? {
+  match self {
+    :placed(_, added) => if added > 0 { :scp } else { none }
+    :penalized(code, _) => :penalty(code)
+    :redress(_, _) => :rdg
   }
 }
 

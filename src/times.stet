@@ -1,8 +1,9 @@
 // Reads the times file, which has a line for each boat in each race.
 import ./clock { parse_time }
+import ./codes { parse_code }
 import ./entries { Fleet }
 import ./race { Elapsed }
-import ./series { Race, Result, parse_code }
+import ./series { Race, Result }
 import ./sheet { Row }
 
 pub const time_columns: List<Text> = ["race", "sail"]

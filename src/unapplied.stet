@@ -1,8 +1,9 @@
 // Finds rulings that were typed in a column that isn't read, such as a DSQ beside a time.
 import unicode
+import ./codes { Ruling, parse_ruling }
 import ./divisions { Division }
 import ./points { parse_penalty_points }
-import ./series { Result, parse_code }
+import ./series { Result }
 import ./sheet { BadLine, Row }
 import ./times { race_number }
 
@@ -31,9 +32,9 @@ fn unapplied_in(division: Division, rows: [Row], columns: [Text]) -> List<BadLin
     for (ignored, cell) in row.cells_outside(read_columns) {
       if has_points and may_be_points(row, ignored, cell) { warnings.push(not_applied(row, cell)) }
       for ruling in rulings_named(cell) {
-        if columns.any(column => row.optional(column)?.upper_ascii() == ruling) { continue }
+        if columns.any(column => row.optional(column)?.upper_ascii() == ruling.label()) { continue }
         scored = result_for(row, division) catch _ { panic("the row was accepted") }
-        if ruling_in(scored) != ruling { warnings.push(not_applied(row, ruling)) }
+        if scored.ruling() != ruling { warnings.push(not_applied(row, ruling.label())) }
       }
     }
   }
@@ -66,13 +67,13 @@ fn is_number(text: Str) -> Bool {
   digits > 0 and text.size - digits == Int(text.has('.'))
 }
 
-// Returns each different code, SCP or RDG that no letter touches, in the order of the cell.
-fn rulings_named(cell: Str) -> List<Text> {
+// Returns each different ruling that no letter touches, in the order of the cell.
+fn rulings_named(cell: Str) -> List<Ruling> {
   // An accent that was typed apart from its letter would otherwise end a word.
-  text = unicode.nfc(cell).upper_ascii()
-  var rulings = List<Text>()
+  text = unicode.nfc(cell)
+  var rulings = List<Ruling>()
   for word in unicode.split_where(text, c => not unicode.is_letter(c)) {
-    if parse_code(word) is not none or word == "SCP" or word == "RDG" { rulings.push_unique(word) }
+    if parse_ruling(word) is some(ruling) { rulings.push_unique(ruling) }
   }
 
   rulings
@@ -83,12 +84,4 @@ fn result_for(row: Row, division: Division) -> Result {
   race = division.races.first_where(race => race.number == number)
     else panic("the row's race was sailed")
   race.results[division.fleet.find(row)]
-}
-
-fn ruling_in(scored: Result) -> Text? {
-  match scored {
-    :finished(_, added) => if added > 0 { "SCP" } else { none }
-    :penalized(code, _) => code.label()
-    :redress(_, _) => "RDG"
-  }
 }
