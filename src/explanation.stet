@@ -101,7 +101,7 @@ fn treatment(score: Score) -> Str {
 
 fn reason_for(outcome: Outcome, boat: Boat) -> Text {
   match outcome {
-    :placed(finish, added) => {
+    :placed(finish, scp) => {
       factor = boat.handicap.text().without_trailing_zeros()
       var reason = "{show_time(finish.elapsed)} x {factor} = {show_time(finish.corrected)}, "
       place = finish.place
@@ -112,7 +112,7 @@ fn reason_for(outcome: Outcome, boat: Boat) -> Text {
           "shares places {place.position} to {place.position + place.sharing - 1}"
         }
       )
-      if added > 0 { reason.add(", plus {show_points(added)} for SCP") }
+      if scp is some(added) { reason.add(", plus {show_points(added)} for SCP") }
       reason
     }
     :penalized(code, _) => "{code.label()}, {code.meaning}"

@@ -92,8 +92,10 @@ spec fn is_ruling(row: Row, sailed: Result, changed: Result) -> Bool {
     :penalized(code, points) => parse_code(word) == code and points == given
     :redress(elapsed, points) =>
       word.upper_ascii() == "RDG" and points == given and elapsed == sailed.elapsed()
-    :finished(elapsed, added) =>
-      word.upper_ascii() == "SCP" and given == added and sailed.elapsed() == elapsed
+    :finished(elapsed, scp) => word.upper_ascii() == "SCP"
+      and scp is not none
+      and scp == given
+      and sailed.elapsed() == elapsed
   }
 }
 

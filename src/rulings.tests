@@ -10,7 +10,7 @@ fn results_after(lines: Str) -> List<Result> {
 }
 
 test "a ruling replaces what the times say" {
-  expect results_after("") == [:finished(60, 0), :penalized(:dnf, none)]
+  expect results_after("") == [:finished(60, none), :penalized(:dnf, none)]
   expect results_after("1,A,dne,\n1,B,DSQ,7.5\n") == [:penalized(:dne, none), :penalized(:dsq, 7.5)]
 }
 

@@ -6,9 +6,9 @@ import ./race { Elapsed, Handicap }
 pub data Boat { sail: Text, name: Text, handicap: Handicap }
 
 // What one boat did in one race, after any ruling. A penalty or redress has points if its ruling
-// gave some.
+// gave some, and `scp` is the points that an SCP adds to the boat's place.
 pub type Result =
-  | finished(elapsed: Elapsed, added: Points)
+  | finished(elapsed: Elapsed, scp: Points?)
   | penalized(code: Code, points: Points?)
   | redress(elapsed: Elapsed?, points: Points?)
 
@@ -25,7 +25,8 @@ pub fn Result.elapsed(self) -> Elapsed? {
 // Returns none for a plain finish.
 pub fn Result.ruling(self) -> Ruling? {
   match self {
-    :finished(_, added) => if added > 0 { :scp } else { none }
+    :finished(_, none) => none
+    :finished(_, some(_)) => :scp
     :penalized(code, _) => :penalty(code)
     :redress(_, _) => :rdg
   }

@@ -13,7 +13,7 @@ pub data Finish { elapsed: Elapsed, corrected: Int, place: Place }
 // How one boat was scored in one race. Redress with no points is an average, and a boat with
 // redress has a finish if it had a time.
 pub type Outcome =
-  | placed(finish: Finish, added: Points)
+  | placed(finish: Finish, scp: Points?)
   | penalized(code: Code, points: Points)
   | redress(finish: Finish?, points: Points?)
 
@@ -29,7 +29,8 @@ pub fn Outcome.place(self) -> Place? {
 // Returns none for a plain place.
 pub fn Outcome.ruling(self) -> Ruling? {
   match self {
-    :placed(_, added) => if added > 0 { :scp } else { none }
+    :placed(_, none) => none
+    :placed(_, some(_)) => :scp
     :penalized(code, _) => :penalty(code)
     :redress(_, _) => :rdg
   }
@@ -262,9 +263,9 @@ spec fn is_outcome_of(
   scoring: Scoring,
 ) -> Bool {
   match sailed {
-    :finished(elapsed, ruled) => outcome is :placed(finish, added)
+    :finished(elapsed, ruled) => outcome is :placed(finish, scp)
       and is_finish_of(finish, elapsed, boat, times)
-      and added == ruled
+      and scp == ruled
     :penalized(code, some(ruled)) => outcome == :penalized(code, ruled)
     :penalized(code, none) => outcome is :penalized(given, points)
       and given == code
@@ -293,7 +294,7 @@ fn score_race(race: Race, boats: [Boat], scoring: Scoring) -> List<Outcome> {
 
   finishes = place_finishers(race, boats)
   List.filled_by(boats.size, i => match race.results[i] {
-    :finished(_, added) => Outcome.placed(finishes[i] else panic("a finisher has a place"), added)
+    :finished(_, scp) => Outcome.placed(finishes[i] else panic("a finisher has a place"), scp)
     :penalized(code, points) =>
       Outcome.penalized(code, points else scoring.penalty(code, boats.size))
     :redress(_, points) => Outcome.redress(finishes[i], points)
@@ -352,14 +353,14 @@ fn place_finishers(race: Race, boats: [Boat]) -> List<Finish?> {
   finishes
 }
 
-// A finisher earns the middle of the places that it shares, plus what was added. A penalty earns
+// A finisher earns the middle of the places that it shares, plus any SCP. A penalty earns
 // its value, and only a DNE has to count. Redress, and nothing else, is left out of an average.
 spec fn is_award_for(award: Award, outcome: Outcome) -> Bool {
   match outcome {
-    :placed(finish, added) => {
+    :placed(finish, scp) => {
       first = finish.place.position
       last = first + finish.place.sharing - 1
-      award is :excludable(points) and points.units == 5 * (first + last) + added.units
+      award is :excludable(points) and points.units == 5 * (first + last) + (scp?.units else 0)
     }
     :penalized(:dne, points) => award == :non_excludable(points)
     :penalized(_, points) => award == :excludable(points)
@@ -372,7 +373,7 @@ fn Outcome.award(self) -> Award {
   claim is_award_for(result, self)
 
   match self {
-    :placed(finish, added) => :excludable(finish.place.points() + added)
+    :placed(finish, scp) => :excludable(finish.place.points() + (scp else 0))
     :penalized(:dne, points) => :non_excludable(points)
     :penalized(_, points) => :excludable(points)
     :redress(_, points) => :redress(points)

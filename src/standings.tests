@@ -12,7 +12,7 @@ fn series_of(races: [[Result; 3]]) -> Series {
   }
 }
 
-fn timed(elapsed: Elapsed) -> Result { :finished(elapsed, 0) }
+fn timed(elapsed: Elapsed) -> Result { :finished(elapsed, none) }
 
 fn totals(races: [[Result; 3]], scoring: Scoring = Scoring {}) -> Text {
   standings(series_of(races), scoring).map(row => "{row.boat.sail} {row.card.total}").join(", ")

@@ -141,8 +141,8 @@ spec fn start_of(row: Row) -> Int? { parse_time(try row.optional("start")) }
 // The cell has the result's code, or else the time at which its elapsed time ends.
 spec fn says(cell: Str, start: Int?, sailed: Result) -> Bool {
   match sailed {
-    :finished(elapsed, added) =>
-      added == 0 and start is some(from) and parse_time(cell) == from + elapsed
+    :finished(elapsed, scp) =>
+      scp is none and start is some(from) and parse_time(cell) == from + elapsed
     :penalized(code, points) =>
       points is none and code.is_from_race_officer and parse_code(cell) == code
     :redress(_, _) => false
@@ -164,7 +164,7 @@ fn result_in(row: Row, column: Str, from_start: Bool = false) -> Result? {
     Elapsed.of(end) else fail row.problem("the elapsed time is zero")
   }
 
-  :finished(elapsed, 0)
+  :finished(elapsed, none)
 }
 
 // A finish that's before its start may be a slip, so it isn't taken to be on the next day.

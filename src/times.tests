@@ -10,15 +10,15 @@ fn result_of(cells: Str) -> Result {
 
 test "races are in the order of their numbers, and a boat with no line did not come" {
   expect races("race,sail,elapsed\n10,b,0:01:00\n9,A,dnf\n9,B,1:00:00\n") == [
-    Race { number: 9, results: [:penalized(:dnf, none), :finished(3600, 0)] },
-    Race { number: 10, results: [:penalized(:dnc, none), :finished(60, 0)] },
+    Race { number: 9, results: [:penalized(:dnf, none), :finished(3600, none)] },
+    Race { number: 10, results: [:penalized(:dnc, none), :finished(60, none)] },
   ]
 }
 
 test "a time is elapsed, or runs from the start to the finish" {
-  expect result_of("13:00:00,14:00:05,") == :finished(3605, 0)
-  expect result_of("13:00:00,14:00:05,1:00:05") == :finished(3605, 0)
-  expect result_of("23:00:00,25:00:00,") == :finished(7200, 0)
+  expect result_of("13:00:00,14:00:05,") == :finished(3605, none)
+  expect result_of("13:00:00,14:00:05,1:00:05") == :finished(3605, none)
+  expect result_of("23:00:00,25:00:00,") == :finished(7200, none)
   expect result_of(",RET,") == :penalized(:ret, none)
 }
 
@@ -40,7 +40,7 @@ test "a line without one clear result is refused" {
 }
 
 test "a start is refused unless it's a time or the line's own code, even if it isn't needed" {
-  expect result_of("13:00:00,,1:00:00") == :finished(3600, 0)
+  expect result_of("13:00:00,,1:00:00") == :finished(3600, none)
   expect result_of("dns,DNS,") == :penalized(:dns, none)
   expect result_of(each("OCS,,1:00:00", "OCS,DNF,", "noon,,1:00:00", "noon,DNF,")) fails BadLine {
     line: 2,
