@@ -7,18 +7,18 @@ pub fn show_points(points: Points) -> Text { points.text().without_trailing_zero
 expect show_points(10.0) == "10"
 expect show_points(2.5) == "2.5"
 
-pub const penalty_format = "a number above 0 and up to 1000000, with at most 1 decimal"
+pub const points_format = "a number above 0 and up to 1000000, with at most 1 decimal"
 
-// Reads a penalty's value. The upper limit only keeps totals from overflowing. No score is 0, so of
-// two boats with the same total, neither's counted scores are just the other's with more after
-// them.
-pub fn parse_penalty_points(text: Str) -> Points? {
+// Reads the points that a ruling or an option gives. The upper limit only keeps totals from
+// overflowing. No score is 0, so of two boats with the same total, neither's counted scores are
+// just the other's with more after them.
+pub fn parse_points(text: Str) -> Points? {
   points = try Points.read(text)
   if 0 < points <= 1_000_000 { points } else { none }
 }
 
-expect parse_penalty_points("12.5") == 12.5
+expect parse_points("12.5") == 12.5
 
-test "a penalty's value is refused, and not rounded or clamped" {
-  expect parse_penalty_points(each("0", "-1", "2.25", "1000000.1", "20%", "")) is none
+test "points outside the limits are refused, and not rounded or clamped" {
+  expect parse_points(each("0", "-1", "2.25", "1000000.1", "20%", "")) is none
 }

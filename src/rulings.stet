@@ -1,7 +1,7 @@
 // Reads the rulings file, whose lines change what the times file says.
 import ./codes { parse_code, parse_ruling, ruling_list }
 import ./entries { Fleet }
-import ./points { Points, parse_penalty_points, penalty_format }
+import ./points { Points, parse_points, points_format }
 import ./series { Race, Result }
 import ./sheet { Row }
 import ./times { has_no_repeats, race_number, subject }
@@ -86,7 +86,7 @@ fn missing_race(number: Int, division: Str?) -> Text {
 // ignored.
 spec fn is_ruling(row: Row, sailed: Result, changed: Result) -> Bool {
   word = row.optional("ruling") else return false
-  given = if row.optional("points") is some(cell) { parse_penalty_points(cell) } else { none }
+  given = if row.optional("points") is some(cell) { parse_points(cell) } else { none }
   if given is none and row.optional("points") is not none { return false }
   match changed {
     :penalized(code, points) => parse_code(word) == code and points == given
@@ -119,6 +119,6 @@ fn ruled_result(row: Row, sailed: Result) -> Result {
 
 fn read_points(row: Row) -> Points? {
   cell = try row.optional("points")
-  points = parse_penalty_points(cell) else fail row.misfit("points", penalty_format)
+  points = parse_points(cell) else fail row.misfit("points", points_format)
   points
 }

@@ -1,7 +1,7 @@
 // Reads the scorer's discards and penalty values, which are for every division or for one.
 import ./codes { Code, code_list, parse_code }
 import ./names { name_key }
-import ./points { Points, parse_penalty_points, penalty_format }
+import ./points { Points, parse_points, points_format }
 import ./series { Scoring }
 
 // A setting's scope is the key of a division's name, or none if it's for every division.
@@ -50,8 +50,8 @@ fn Settings.add_penalty(edit self, option: Str) {
     fail BadSetting { message: "--penalty: {code.label()} was given twice{whose(name)}" }
   }
 
-  @penalties[key] = parse_penalty_points(value)
-    else fail BadSetting { message: "--penalty: \"{value}\" isn't {penalty_format}" }
+  @penalties[key] = parse_points(value)
+    else fail BadSetting { message: "--penalty: \"{value}\" isn't {points_format}" }
   if name is some(typed) { @names.push(typed) }
 }
 

@@ -2,7 +2,7 @@
 import unicode
 import ./codes { Ruling, parse_ruling }
 import ./divisions { Division }
-import ./points { parse_penalty_points }
+import ./points { parse_points }
 import ./series { Result }
 import ./sheet { BadLine, Row }
 import ./times { race_number }
@@ -58,7 +58,7 @@ fn may_be_points(row: Row, column: Str, cell: Str) -> Bool {
   }
 
   points = row.optional("points") else return true
-  parse_penalty_points(number) != parse_penalty_points(points)
+  parse_points(number) != parse_points(points)
 }
 
 // A number is digits, with or without a decimal point. It needn't be one that points can have.
