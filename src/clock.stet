@@ -1,5 +1,8 @@
 // Times as a race officer writes them. The hours go past 24 in a race that runs overnight.
-import ./race { max_hours }
+
+// This limit is far beyond any race. It keeps a time multiplied by a handicap within an Int.
+pub const max_hours = 99_999
+pub type Elapsed = Int where 1 <= it < (max_hours + 1) * 3600  // in seconds
 
 // Returns the seconds in H:MM:SS. All three parts are needed, since 45:10 could mean two things.
 pub fn parse_time(text: Str) -> Int? {

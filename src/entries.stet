@@ -1,6 +1,6 @@
 // Reads the entries file, which has a line for each boat.
+import ./handicap { Factor, Handicap }
 import ./names { name_key }
-import ./race { Factor, Handicap }
 import ./series { Boat }
 import ./sheet { BadLine, Row }
 

@@ -6,11 +6,12 @@ import unicode
 import ./clock { show_time }
 import ./codes { Code }
 import ./points { Points, show_points }
+import ./race { Outcome, racing_times }
 import ./ranking { merit }
 import ./report { show_place }
 import ./scorecard { Score }
 import ./series { Boat, Race, Scoring, Series }
-import ./standings { Outcome, Standing, is_redressed, is_row_of, racing_times }
+import ./standings { Standing, is_redressed, is_row_of }
 
 // Returns the lines about each boat's redress, and then one for each tie. They follow the table.
 pub fn footnotes(rows: [Standing], races: [Race]) -> Text {

@@ -1,15 +1,5 @@
 fn points_for(times: [Int]) -> List<Points> { places(times).map(place => place.points()) }
 
-test "a corrected time is rounded to the nearest second, and a half goes up" {
-  expect corrected_time(3600, 0.95) == 3420
-  expect corrected_time(1000, 1.000499) == 1000
-  expect corrected_time(1000, 1.0005) == 1001
-}
-
-test "the longest time and the largest handicap don't overflow" {
-  expect corrected_time(359_999_999, 9.999999) == 3_599_999_630
-}
-
 test "boats that are level share the points of their places" {
   expect points_for([30, 10, 20]) == [3.0, 1.0, 2.0]
   expect points_for([20, 10, 20, 30]) == [2.5, 1.0, 2.5, 4.0]

@@ -1,10 +1,10 @@
 // Writes the standings as a table, in which a boat's scores can be added up by eye.
 import unicode { Align }
 import ./points { Points, show_points }
-import ./race { Place }
+import ./race { Outcome, Place }
 import ./scorecard { Score }
 import ./series { Race }
-import ./standings { Outcome, Standing }
+import ./standings { Standing }
 
 pub fn standings_table(rows: [Standing], races: [Race], discards: Int) -> Text {
   title = "{rows.size.with_noun("boat", "boats")}, {races.size.with_noun("race", "races")}, "

@@ -1,7 +1,8 @@
 // What the scorer supplies: the boats, what happened in each race, and how the series is scored.
+import ./clock { Elapsed }
 import ./codes { Code, Ruling }
+import ./handicap { Handicap }
 import ./points { Points }
-import ./race { Elapsed, Handicap }
 
 pub data Boat { sail: Text, name: Text, handicap: Handicap }
 

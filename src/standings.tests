@@ -1,3 +1,4 @@
+import ./clock { Elapsed }
 import ./series { Result }
 
 // The boats are A, B and C. C's handicap halves its time.

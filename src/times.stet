@@ -1,8 +1,7 @@
 // Reads the times file, which has a line for each boat in each race.
-import ./clock { parse_time }
+import ./clock { Elapsed, parse_time }
 import ./codes { parse_code }
 import ./entries { Fleet }
-import ./race { Elapsed }
 import ./series { Race, Result }
 import ./sheet { Row }
 
