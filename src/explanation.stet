@@ -1,17 +1,14 @@
 // Says how the scores and the ranks came about, so that a competitor can check them.
-part proofs/lenient
-
 import printf
 import unicode
 import ./clock { show_time }
-import ./codes { Code }
 import ./points { Points, show_points }
-import ./race { Outcome, racing_times }
+import ./race { Outcome }
 import ./ranking { merit }
 import ./report { show_place }
 import ./scorecard { Score }
-import ./series { Boat, Race, Scoring, Series }
-import ./standings { Standing, is_redressed, is_row_of }
+import ./series { Boat, Race }
+import ./standings { Standing }
 
 // Returns the lines about each boat's redress, and then one for each tie. They follow the table.
 pub fn footnotes(rows: [Standing], races: [Race]) -> Text {
@@ -120,33 +117,4 @@ fn reason_for(outcome: Outcome, boat: Boat) -> Text {
     :redress(_, some(_)) => "RDG, set by its ruling"
     :redress(_, none) => "RDG, the average of the races without redress"
   }
-}
-
-// A penalty's value is the scorer's to choose, but one that beats a finisher's place is probably a
-// slip. Returns a warning for each code that does, with the first race in which it does.
-pub fn lenient_penalties(rows: [Standing], races: [Race]) -> List<Text> {
-  var warnings = List<Text>()
-  for code in Code.all {
-    for i, race in races {
-      if not beats_a_finisher(code, rows, i) { continue }
-      warnings.push("in race {race.number}, {code.label()} scores better than a boat that finished")
-      break
-    }
-  }
-
-  warnings
-}
-
-// `r` is the race's position. A boat with redress is a finisher if it took a place.
-fn beats_a_finisher(code: Code, rows: [Standing], r: Int) -> Bool {
-  require every row in rows { 0 <= r < row.outcomes.size }
-  claim result == any row in rows {
-    row.outcomes[r] is :penalized(given, points) and given == code and beats_a_row(points, rows, r)
-  }
-
-  race = rows.map(row => row.outcomes[r])
-  last_place = race.filter_map(outcome => outcome.place()?.points()).max() else return false
-  race.any(
-    outcome => outcome is :penalized(given, points) and given == code and points < last_place
-  )
 }

@@ -8,7 +8,8 @@ import ./divisions {
   Division, add_races, add_rulings, are_apart, divisions_from, have_same_boats, lines_by_division,
 }
 import ./entries { entry_columns }
-import ./explanation { footnotes, lenient_penalties, working }
+import ./explanation { footnotes, working }
+import ./lenient { lenient_penalties }
 import ./report { standings_table }
 import ./rulings { ruling_columns }
 import ./series { Boat, Scoring }

@@ -1,5 +1,10 @@
 // Proves which penalties count as lenient, and that redress hides none.
-part of explanation
+part of lenient
+
+import ../points { Points }
+import ../race { Outcome, racing_times }
+import ../series { Scoring, Series }
+import ../standings { is_redressed, is_row_of }
 
 spec fn beats_a_place(points: Points, times: [Int?]) -> Bool {
   any time in times { beats_time(points, time, times) }
