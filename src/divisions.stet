@@ -1,6 +1,6 @@
 // Sorts the files' lines into divisions, so that each can be read as a series of its own.
 import printf
-import ./entries { Fleet, fleet_from, is_entry_for }
+import ./entries { Fleet, fleet_from, is_entry_for, not_entered }
 import ./names { name_key }
 import ./rulings { apply_rulings, are_applied }
 import ./series { Race, Series }
@@ -9,6 +9,10 @@ import ./times { races_from }
 
 // Entries that name no division make one, which has no name.
 pub data Division { name: Text?, fleet: Fleet, races: List<Race> = [] }
+
+// The entries name no division, so a `division` column in the other files is an ignored one.
+// In any other series, every division has a name.
+pub fn is_undivided(divisions: [Division]) -> Bool { divisions is [only] and only.name is none }
 
 pub fn Division.series(self) -> Series { Series { boats: @fleet.boats, races: @races } }
 
@@ -165,6 +169,9 @@ pub fn lines_by_division(take rows: List<Row>, divisions: [Division]) -> List<Li
       }
   }
 
+  // This decides which wrong line is named. The loop below refuses an unknown boat before any time
+  // or ruling is read, so an earlier mistake would be passed over. With no divisions there's
+  // nothing to sort, so every check is left to the file's reader, which names the first wrong line.
   if is_undivided(divisions) { return [rows] }
 
   var division_by_sail = Map<Text, Size>()
@@ -187,7 +194,7 @@ pub fn lines_by_division(take rows: List<Row>, divisions: [Division]) -> List<Li
     }
 
     sail = row.required("sail")
-    i = division_by_sail.get(name_key(sail)) else fail row.problem("{sail} isn't in the entries")
+    i = division_by_sail.get(name_key(sail)) else fail not_entered(row, sail)
     check_division(row, divisions[i])
 
     // Without this step, it takes a long search to show that no other division gets the line.
@@ -198,12 +205,10 @@ pub fn lines_by_division(take rows: List<Row>, divisions: [Division]) -> List<Li
   lines
 }
 
-fn is_undivided(divisions: [Division]) -> Bool { divisions is [only] and only.name is none }
-
 // A line needn't name its boat's division, but it can't name another.
 fn check_division(row: Row, division: Division) {
   named = row.optional("division") else return
-  own = division.name else return
+  own = division.name else panic("a series with divisions names them all")
   if name_key(named) != name_key(own) {
     fail row.misfit("division", "{row.required("sail")}'s, which is {own}")
   }

@@ -74,5 +74,7 @@ pub fn Fleet.find(self, row: Row) -> Size {
   }
 
   sail = row.required("sail")
-  @index_by_sail.get(name_key(sail)) else fail row.problem("{sail} isn't in the entries")
+  @index_by_sail.get(name_key(sail)) else fail not_entered(row, sail)
 }
+
+pub fn not_entered(row: Row, sail: Str) -> BadLine { row.problem("{sail} isn't in the entries") }

@@ -1,7 +1,7 @@
 // Finds rulings that were typed in a column that isn't read, such as a DSQ beside a time.
 import unicode
 import ./codes { Ruling, parse_ruling }
-import ./divisions { Division }
+import ./divisions { Division, is_undivided }
 import ./points { parse_points }
 import ./series { Result }
 import ./sheet { BadLine, Row }
@@ -16,16 +16,24 @@ pub fn unapplied_rulings(
   columns: [Text],
   divisions: [Division],
 ) -> List<BadLine> {
+  // A division's name is no ruling, and doesn't account for one in a note either.
+  var read_columns = copy columns
+  if not is_undivided(divisions) { read_columns.push("division") }
+
   var warnings = List<BadLine>()
-  for i, division in divisions { warnings.append(unapplied_in(division, lines[i], columns)) }
+  for i, division in divisions {
+    warnings.append(unapplied_in(division, lines[i], columns, read_columns))
+  }
+
   warnings.sorted_by(warning => warning.line)
 }
 
-fn unapplied_in(division: Division, rows: [Row], columns: [Text]) -> List<BadLine> {
-  // A division's name is no ruling, and doesn't account for one in a note either.
-  var read_columns = copy columns
-  if division.name is not none { read_columns.push("division") }
-
+fn unapplied_in(
+  division: Division,
+  rows: [Row],
+  columns: [Text],
+  read_columns: [Text],
+) -> List<BadLine> {
   has_points = columns.has("points")
   var warnings = List<BadLine>()
   for row in rows {
