@@ -16,8 +16,8 @@ import ./series { Boat, Scoring }
 import ./settings { Settings, settings_from }
 import ./sheet { BadLine, Row, read_sheet }
 import ./standings { Standing, standings }
-import ./times { optional_time_columns, time_columns }
-import ./unapplied { unapplied_rulings }
+import ./times { time_columns }
+import ./unapplied { unapplied_in_rulings, unapplied_in_times }
 
 // Prints the standings of a sailing series. The files are CSV, with a heading line.
 // -d NAME=N and -p NAME:CODE=POINTS are for the division NAME, in place of -d N and -p CODE=POINTS.
@@ -130,11 +130,10 @@ fn read_divisions(options: Options) -> List<Division> {
   if options.rulings is some(file) {
     rulings = read_lines(file, ruling_columns, divisions)
     in_file(file, () => add_rulings(rulings, edit divisions))
-    warn_about(file, unapplied_rulings(rulings, ruling_columns, divisions))
+    warn_about(file, unapplied_in_rulings(rulings, divisions))
   }
 
-  columns = time_columns + optional_time_columns
-  warn_about(options.times, unapplied_rulings(times, columns, divisions))
+  warn_about(options.times, in_file(options.times, () => unapplied_in_times(times, divisions)))
   divisions
 }
 

@@ -96,9 +96,9 @@ pub fn Row.required(self, column: Str) -> Str {
   @optional(column) else fail @problem("the {column} is blank")
 }
 
-// Returns each cell that isn't blank or in one of `columns`, after the name of its own column.
-pub fn Row.cells_outside(self, columns: [Text]) -> List<(Text, Text)> {
-  @cells.filter_map((column, cell) => if columns.has(column) { none } else { (column, cell) })
+// Returns each cell that isn't blank or in a column that's read, after the name of its own column.
+pub fn Row.cells_outside(self, is_read: fn(Text) -> Bool) -> List<(Text, Text)> {
+  @cells.filter_map((column, cell) => if is_read(column) { none } else { (column, cell) })
 }
 
 pub fn Row.column_after(self, column: Str) -> Str? {

@@ -181,7 +181,7 @@ test "only a repeated name is refused, and every cell is kept, however the headi
   }
 
   rows = read_rows(text, named)
-  expect rows[0].cells_outside(["id"]).map(found => found.1) == cells
+  expect rows[0].cells_outside(column => column == "id").map(found => found.1) == cells
   for i, heading in headings {
     if heading.column() is some(column) { expect rows[0].required(column) == cells[i] }
   }

@@ -5,8 +5,9 @@ import ./entries { Fleet }
 import ./series { Race, Result }
 import ./sheet { Row }
 
+// The heading has to have `time_columns`. The rest are read if they're there.
 pub const time_columns: List<Text> = ["race", "sail"]
-pub const optional_time_columns: List<Text> = ["elapsed", "start", "finish"]
+pub const all_time_columns: List<Text> = time_columns + ["elapsed", "start", "finish"]
 
 // The race's number and the boat's position that a line is about, or none if it doesn't name them.
 pub spec fn subject(row: Row, fleet: Fleet) -> (Int, Int)? {

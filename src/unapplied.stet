@@ -1,53 +1,69 @@
-// Finds rulings that were typed in a column that isn't read, such as a DSQ beside a time.
+// Finds rulings that were typed in a note, which is any cell of a column that isn't read. They get
+// a warning and not a refusal, since a club or a helm can have the same initials as a code.
 import unicode
 import ./codes { Ruling, parse_ruling }
 import ./divisions { Division, is_undivided }
 import ./points { parse_points }
-import ./series { Result }
+import ./rulings { ruling_columns }
 import ./sheet { BadLine, Row }
-import ./times { race_number }
+import ./times { all_time_columns, race_number }
 
-// Returns a warning for each ruling that a cell outside `columns` names, and the boat didn't get,
-// and for each such cell that may hold a ruling's points. It's not a refusal, since a club or a
-// helm can have the same initials as a code. The lines are by division. They have to have been
-// accepted, and all of the rulings applied.
-pub fn unapplied_rulings(
-  lines: [List<Row>],
-  columns: [Text],
-  divisions: [Division],
-) -> List<BadLine> {
-  // A division's name is no ruling, and doesn't account for one in a note either.
-  var read_columns = copy columns
-  if not is_undivided(divisions) { read_columns.push("division") }
-
+// Returns a warning for each ruling in a note that neither its line nor the boat's score has. The
+// lines are by division, and any rulings have to have been applied.
+pub fn unapplied_in_times(times: [List<Row>], divisions: [Division]) -> List<BadLine> {
   var warnings = List<BadLine>()
   for i, division in divisions {
-    warnings.append(unapplied_in(division, lines[i], columns, read_columns))
+    for row in times[i] {
+      for (_, note) in notes_in(row, all_time_columns, divisions) {
+        for ruling in rulings_named(note) {
+          if line_has(row, all_time_columns, ruling) or score_has(row, division, ruling) {
+            continue
+          }
+
+          warnings.push(not_applied(row, ruling.label()))
+        }
+      }
+    }
   }
 
   warnings.sorted_by(warning => warning.line)
 }
 
-fn unapplied_in(
-  division: Division,
-  rows: [Row],
-  columns: [Text],
-  read_columns: [Text],
-) -> List<BadLine> {
-  has_points = columns.has("points")
+// Returns a warning for each note that may hold its line's points, and for each ruling in a note
+// that its line doesn't have. The boat's score has the line's ruling, so it needn't be looked up.
+pub fn unapplied_in_rulings(rulings: [List<Row>], divisions: [Division]) -> List<BadLine> {
   var warnings = List<BadLine>()
-  for row in rows {
-    for (ignored, cell) in row.cells_outside(read_columns) {
-      if has_points and may_be_points(row, ignored, cell) { warnings.push(not_applied(row, cell)) }
-      for ruling in rulings_named(cell) {
-        if columns.any(column => row.optional(column)?.upper_ascii() == ruling.label()) { continue }
-        scored = result_for(row, division) catch _ { panic("the row was accepted") }
-        if scored.ruling() != ruling { warnings.push(not_applied(row, ruling.label())) }
+  for rows in rulings {
+    for row in rows {
+      for (column, note) in notes_in(row, ruling_columns, divisions) {
+        if may_be_points(row, column, note) { warnings.push(not_applied(row, note)) }
+        for ruling in rulings_named(note) {
+          if line_has(row, ruling_columns, ruling) { continue }
+          warnings.push(not_applied(row, ruling.label()))
+        }
       }
     }
   }
 
-  warnings
+  warnings.sorted_by(warning => warning.line)
+}
+
+// `columns` are those that the file's reader uses. A division's name isn't a note either.
+fn notes_in(row: Row, columns: [Text], divisions: [Division]) -> List<(Text, Text)> {
+  row.cells_outside(
+    column => columns.has(column) or (column == "division" and not is_undivided(divisions))
+  )
+}
+
+fn line_has(row: Row, columns: [Text], ruling: Ruling) -> Bool {
+  columns.any(column => row.optional(column)?.upper_ascii() == ruling.label())
+}
+
+// It fails only for a line that the times' reader would have refused.
+fn score_has(row: Row, division: Division, ruling: Ruling) -> Bool {
+  number = race_number(row)
+  boat = division.fleet.find(row)
+  division.races.any(race => race.number == number and race.results[boat].ruling() == ruling)
 }
 
 fn not_applied(row: Row, text: Str) -> BadLine {
@@ -85,11 +101,4 @@ fn rulings_named(cell: Str) -> List<Ruling> {
   }
 
   rulings
-}
-
-fn result_for(row: Row, division: Division) -> Result {
-  number = race_number(row)
-  race = division.races.first_where(race => race.number == number)
-    else panic("the row's race was sailed")
-  race.results[division.fleet.find(row)]
 }

@@ -9,8 +9,7 @@ test "a sail number or a longer word that starts like a code gets no warning" {
   fleet = read_entries("sail,handicap\nNSC 7,1\n")
   times = "race,sail,elapsed,note\n1,NSC 7,1:00:00,{each("Retrieved a mark", "Dnešní vítr")}\n"
   division = Division { name: none, fleet, races: read_times(times, fleet) }
-  expect unapplied_rulings([read_rows(times, [])], ["race", "sail", "elapsed"], [division])
-    .is_empty()
+  expect unapplied_in_times([read_rows(times, [])], [division]).is_empty()
 }
 
 const two_boats = entries_file("A,1\nB,1\n")
@@ -43,6 +42,13 @@ test "a code that the line has doesn't hide another in the same note" with scena
   rulings = "race,sail,ruling,points,note\n1,A,DSQ,,DSQ at first (dne on appeal)\n"
   expect Files(two_boats, one_race, rulings).score()
     == CommandResult { stdout, stderr: ignored_warning(:rulings, 2, "DNE") }
+}
+
+test "a note that repeats a sail number gets no warning, even if that's a code" with scenarios {
+  times = "race,sail,elapsed,note\n1,Ret,1:00:00,RET\n"
+  rulings = "race,sail,ruling,points,note\n1,Ret,SCP,1,RET\n"
+  expect Files(entries_file("Ret,1\n"), times, rulings).score()
+    is CommandResult { exit_code: 0, stderr: "", .. }
 }
 
 type Word = dnc | dns | ocs | ufd | bfd | nsc | dnf | ret | dsq | dne | scp | rdg
