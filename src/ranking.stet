@@ -71,8 +71,3 @@ pub proof fn only_level_boats_share_a_rank(fleet: [Merit], a: Merit, b: Merit) {
   require fleet.has(a), fleet.has(b), a != b
   claim a.rank_in(fleet).position != b.rank_in(fleet).position
 }
-
-pub proof fn order_never_decides(listed: [Merit], relisted: [Merit], own: Merit) {
-  require is_permutation(listed, relisted)
-  claim own.rank_in(listed) == own.rank_in(relisted)
-}

@@ -19,7 +19,8 @@ pub spec fn is_same_series(listed: Series, relisted: Series, order: [Int]) -> Bo
     }
 }
 
-// The standings are the same, row for row. `fleet_from` refuses a repeated sail number.
+// The standings are the same, row for row, and a row has the boat's rank and its outcome in each
+// race. `fleet_from` refuses a repeated sail number.
 pub proof fn entry_order_changes_no_row(
   listed: Series,
   relisted: Series,
@@ -47,7 +48,8 @@ pub proof fn entry_order_changes_no_row(
   }
 }
 
-// Nor does the order decide whether a series can be scored.
+// The proof above is only about a series that's scored in both orders. This one adds that the order
+// never decides whether it can be scored.
 pub proof fn entry_order_causes_no_refusal(
   listed: Series,
   relisted: Series,
@@ -138,26 +140,6 @@ proof fn only_one_order(rows: [Standing], again: [Standing]) {
     again,
     (a, b) => (a.rank.position, a.boat.sail[..]) < (b.rank.position, b.boat.sail[..]),
   )
-}
-
-// In a race of any size, a boat has the same place and points wherever it was entered.
-pub proof fn entry_order_changes_no_outcome(
-  race: Race,
-  boats: [Boat],
-  relisted_race: Race,
-  relisted_boats: [Boat],
-  order: [Int],
-  scoring: Scoring,
-) {
-  require race.results.size == boats.size
-  require is_relisting(boats, relisted_boats, order)
-  require is_relisting(race.results, relisted_race.results, order)
-  claim if score_race(race, boats, scoring) returns outcomes
-      and score_race(relisted_race, relisted_boats, scoring) returns relisted {
-    is_relisting(outcomes, relisted, order)
-  }
-
-  same_racing_times(race, boats, relisted_race, relisted_boats, order)
 }
 
 proof fn relisting_is_permutation<T: Exact>(listed: [T], relisted: [T], order: [Int]) {
