@@ -63,7 +63,8 @@ fn line_has(row: Row, columns: [Text], ruling: Ruling) -> Bool {
 fn score_has(row: Row, division: Division, ruling: Ruling) -> Bool {
   number = race_number(row)
   boat = division.fleet.find(row)
-  division.races.any(race => race.number == number and race.results[boat].ruling() == ruling)
+  division.races.first_where(race => race.number == number) is some(sailed)
+    and sailed.results[boat].ruling() == ruling
 }
 
 fn not_applied(row: Row, text: Str) -> BadLine {
