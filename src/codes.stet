@@ -21,25 +21,24 @@ pub fn parse_code(text: Str) -> Code? { Code.from_name(text.lower_ascii()) }
 // SCP adds points to a boat's place, and RDG gives it redress.
 pub type Ruling = penalty(Code) | scp | rdg
 
+const scp_label = "SCP"
+const rdg_label = "RDG"
+
 pub fn Ruling.label(self) -> Text {
   match self {
     :penalty(code) => code.label()
-    :scp => "SCP"
-    :rdg => "RDG"
+    :scp => scp_label
+    :rdg => rdg_label
   }
 }
 
 pub fn parse_ruling(text: Str) -> Ruling? {
   if parse_code(text) is some(code) { return :penalty(code) }
-
-  word = text.upper_ascii()
-  for ruling in [Ruling.scp, :rdg] {
-    if ruling.label() == word { return ruling }
-  }
-
+  if text.equals_no_case_ascii(scp_label) { return :scp }
+  if text.equals_no_case_ascii(rdg_label) { return :rdg }
   none
 }
 
 // These are for a message about a word that isn't one of them.
 pub const code_list = Code.all.map(code => code.label()).join(", ")
-pub const ruling_list = "{code_list}, {Ruling.scp.label()} or {Ruling.rdg.label()}"
+pub const ruling_list = "{code_list}, {scp_label} or {rdg_label}"
