@@ -61,8 +61,8 @@ These are the rules that neither SPEC.md nor README.md gives.
 - Races are in the order of their numbers, which may have gaps. So 11 typed for 1 gets a column of
   its own, and no warning.
 - The score of an SCP isn't capped at a DNF's.
-- A penalty is lenient if it beats the place of a finisher in its own division. For a finisher with
-  redress, that's the points of its place, and not of its redress. Redress itself is never lenient.
+- To be lenient, a penalty has to beat a finisher in its own division. If that boat has redress, it
+  has to beat the points of its place, and not of its redress. Redress itself is never lenient.
 - Boats that share a rank are listed by sail number, as text, and the ranks that they cover are
   skipped.
 - Each redress with points has a footnote, and a boat's averaged races share one, at the first of

@@ -227,84 +227,65 @@ alone in another column, get no warning.
 
 ## What's proved, and what's tested
 
-**Proved of the scoring,** for any series, after the files are read and before anything is printed:
+In short, the scoring is proved for every series, and so is the way that the files' lines reach it.
+What the text of a file or an option means, and all that's printed, are only tested.
 
-- Each boat has one row, which holds its own outcome in each race and the scores made from those.
-- A corrected time is elapsed time multiplied by handicap, to the nearest second.
-- A boat's place in a race is 1 plus the number of boats with a lower corrected time, leaving out
-  those with a penalty other than SCP. Equal times share the points of their places equally, and SCP
-  adds its points to that boat alone.
-- A penalty is worth its ruling's points, or else the scorer's value, or else the entries plus 1.
-  The one exception is a DNE with no points or value of its own, which scores as a plain DSQ would.
-- Redress with points scores exactly those points. Any other is the rounded average of the boat's
-  scores that aren't redress of either form, discarded or not.
-- Giving a boat redress, in place of what the times say, changes no other boat's place in a race,
-  scores, discards or total. It can change their ranks in the series.
-- A penalty is found lenient in a race just if it scores better than the place of a boat with a
-  time, even one with redress. So redress for one boat never hides another's lenient penalty.
-  Turning that into a warning for each code is only tested.
-- A boat drops as many scores as it's allowed, or all that are eligible if those are fewer. It never
-  drops a DNE, never keeps an eligible score that's worse than one it drops, and drops the earliest
-  of equal ones.
-- A total is the sum of the scores that aren't dropped.
-- A boat's rank is 1 plus the number that beat it, by total or by the two tie breaks in turn. Only
-  boats that are level on all three share a rank. The rows are in rank order, and nobody is listed
-  below a boat with a higher total.
-- Scoring is refused only if the discards leave no race, or a boat needs an average but has redress
-  in every race.
-- Once the files are read, the order of the boats changes nothing in the standings, nor whether the
-  series can be scored. That the order of the files' lines changes nothing is only tested.
+### Proved of the scoring
 
-**Proved of the files,** once they've been split into lines and cells, if they're accepted. With
-divisions, this is about each division's own lines:
+- **Places.** Corrected times and places follow rules 1 and 2 of [the scoring](#the-scoring). A boat
+  with a penalty other than SCP takes no place, and SCP adds its points to that boat alone.
+- **Penalties.** Each has the value that's given under [the codes](#the-codes).
+- **Redress.** It follows rule 3. Given in place of what the times say, it changes no other boat's
+  places, scores, discards or total, though it can change their ranks.
+- **Discards.** They follow rule 4, so a DNE always counts. A boat drops as many scores as it's
+  allowed, or all that it can if those are fewer, and its total is the sum of the rest.
+- **Ranks.** They follow rule 5. Each boat has one row, with its own scores, in order of rank.
+- **Order.** Once the files are read, the order of the boats changes nothing in the standings, nor
+  whether the series can be scored.
+- **Refusals.** Scoring is refused only if the discards leave no race, or if a boat needs an average
+  but has redress in every race.
+- **Lenient penalties.** One is found just if it beats the place of a finisher, even one with
+  redress. So redress for one boat never hides another's lenient penalty.
 
-- Each entry is one boat, with that line's sail number and handicap, and no two share a sail number.
-- No entry has a handicap of 10 or more, and no series with one is scored.
-- Each line of the times gives its own boat's result in its own race, and agrees with its elapsed
-  time and its finish. A boat with no line is DNC. The races are those named, in order of number.
-- Each ruling is applied to its own boat and race, with any points that it gives, and no other
-  result changes.
-- No two lines of the times, or of the rulings, are about the same boat in the same race.
+### Proved of files that are accepted
 
-**Proved of divisions,** if the files are accepted:
+These proofs start once a file has been split into lines and cells.
 
-- Each entry's boat is in the division that its line names, and no sail number is in two divisions.
-- A division gets all the lines of the times and the rulings that are about its boats, and no
-  others. Every line goes to some division.
-- Its boats, its races and its standings are what those lines give alone, with its own settings
-  where it has them, and otherwise the general ones.
-- A boat in a division that has raced has exactly one row there, and none in any other division.
-- Scoring a division is refused only if it has raced, and would be refused alone.
+- **Entries.** Each line is one boat, with its own sail number and a handicap below 10.
+- **Times.** Each line gives its own boat's result in its own race, and a boat with no line is DNC.
+  The races are those that the lines name, in order of number.
+- **Rulings.** Each is applied to its own boat and race, with any points, and changes no other
+  result. No boat has two rulings in a race, or two times.
+- **Divisions.** Each boat is in just the division that its entry names, and each line goes to its
+  boat's division. A division that has raced is scored, or refused, as it would be alone with its
+  own settings, or else the general ones. One that hasn't raced is never refused.
+- **The command.** It scores just what it read, with the rulings applied. It prints no standings
+  until every file has been accepted and every division scored.
 
-**Proved of the command:**
+The proofs are about runs that the checks at run time don't stop. Those check indexes, the overflow
+of sums, and a few facts such as that each race has a result for every boat.
 
-- It scores just what it read from the files, with the rulings applied.
-- It prints no standings until every file has been accepted, and every division scored.
+### Only tested
 
-**Only tested:**
+- **Reading.** Tests cover splitting a file into cells, what a cell's text means, each boat's name,
+  and which files and lines are accepted or refused. Random files have stray quotes, damaged bytes,
+  and wrong or repeated lines. A damaged file that's accepted is compared with a second reader.
+- **Order.** That the order of a file's lines changes nothing is tested by shuffling them.
+- **Spellings.** Tests cover which spellings are the same sail number, division or heading. The
+  proofs take that as given.
+- **The command line.** Tests cover what each option means, which file is which, and the exit codes.
+- **The output.** The tables, the footnotes, the working and the warnings about lenient penalties
+  and notes are compared, apart from spacing, with a separate model on random series of four boats.
+  Each division's table is also compared with a run of its own lines alone.
+- **Size.** A script checks the scores of 2,000 boats over 100 races, in up to 2,000 divisions or
+  with 200,000 rulings. Timed by hand, each run takes about a second. The time grows with the square
+  of the largest division, to 3 seconds for 8,000 boats, or 13 if they're all level.
 
-- Splitting a file into lines and cells, what a cell's text means as a time, a number or a code, and
-  which single lines are refused. Drawn files check that stray quotes lose no line without a refusal
-  or a warning, and that one wrong or repeated line stops the command. Damaged files that are
-  accepted are compared with a plain reader. Drawn handicaps check that those below 10 are accepted,
-  and that a larger one is refused by its line.
-- That a correct set of files is accepted, and that each boat gets the name in its entry.
-- Which spellings count as the same sail number, division or heading. The proofs take that as given.
-  Drawn names, with Turkish and other accented letters, are typed differently in each file and
-  option.
-- That a blank division in the entries, or a wrong one in the other files, is refused.
-- What an option's text means and which division it names, the exit codes, and which file is read
-  as the entries, the times or the rulings.
-- All the printed text. The table, the footnotes and the working are compared, apart from spacing,
-  with a separate plain model on drawn series of four boats. So are the warnings for lenient
-  penalties, and for rulings in ignored columns. Drawn notes, in any order of columns, check which
-  codes and numbers get a warning, and that it changes neither the standings nor the exit code.
-- That each division is printed once, in order and with the right spelling. Drawn divisions are
-  compared with the model, and byte for byte with a run of each one's own lines and settings.
-- Size: 2,000 boats over 100 races are scored correctly, with no divisions and in 1, 40 or 2,000.
-  So are 200,000 rulings of redress with points, with or without two warnings each. No test times
-  that, but by hand each takes about a second or less. The time grows with the square of the largest
-  division, to 3 seconds for 8,000 boats, or 13 if they're all level.
+## Working on the program
 
-**Checked at run time:** indexes, the overflow of sums, and that each race has a result for every
-boat. The proofs are about runs that these checks don't stop.
+Run `stet prove` to check the proofs, and `stet test --scripts` to run the tests. NOTES.md has the
+rules that must always hold, and the small ones that this page leaves out.
+
+Each module in src/ begins by saying what it holds, and src/proofs/ has the longer proofs. A file of
+tests is named for its module or its subject. src/support/ has what the tests share: the helper that
+runs the command, the random series, the model and the second reader. The scripts are in test/.
